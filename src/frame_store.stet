@@ -1,0 +1,154 @@
+// A frame store, which lets a camera run on its own clock.
+//
+// It has three buffers: the frame that's arriving, the newest whole one, and the one on show. The
+// camera only writes to the first and the mixer only reads the last. They trade places, with no
+// copying, when the camera finishes a frame and when the mixer starts one.
+import ./picture { Picture, Shape }
+
+// What has become of one camera's frames.
+pub data Counts {
+  begun: Size = 0,     // Frames of which any line has arrived.
+  shown: Size = 0,     // Frames that reached the mixer, whether or not the camera was on air.
+  dropped: Size = 0,   // Frames that never will, since they were overtaken or never finished.
+  repeated: Size = 0,  // Pictures for which the mixer had to use the last frame again.
+}
+
+type Frame {
+  picture: Picture,
+  began_at: Size = 0,
+
+  // The number of the camera frame that each line came from, for the lines written so far.
+  origins: ProofOnly<List<Int>> = proof_only([]),
+}
+
+pub type FrameStore {
+  pub readonly shape: Shape,
+  pub readonly counts: Counts = Counts {},
+  arriving: Frame,
+  waiting: Frame,
+  showing: Frame,
+
+  // The number of the frame that the camera last sent a line of, and how many of that frame's
+  // lines, counting from the top, have arrived without a gap.
+  number: Int? = none,
+  rows: Size = 0,
+
+  has_waiting: Bool = false,
+  pub readonly has_picture: Bool = false,
+}
+  claim @arriving.picture.shape == @shape and @waiting.picture.shape == @shape
+  claim @showing.picture.shape == @shape
+  claim @rows <= @shape.height and if @number is none { @rows == 0 }
+  claim if @number is some(number) and @rows < @shape.height { @arriving.holds(@rows, number) }
+
+  // No picture has parts of two frames.
+  claim if @has_waiting { @waiting.is_whole() }
+  claim if @has_picture { @showing.is_whole() }
+
+  // Every frame is accounted for, once.
+  claim @counts.begun == @counts.shown + @counts.dropped + Int(@has_waiting) + Int(@is_partway())
+
+pub fn FrameStore.new(shape: Shape) -> FrameStore {
+  claim result.shape == shape and result.counts == Counts {} and not result.has_picture
+
+  blank = Frame { picture: Picture.new(shape) }
+  FrameStore { shape, arriving: blank, waiting: blank, showing: blank }
+}
+
+// Whether this line of this frame is already in the store.
+pub fn FrameStore.has_received(self, number: Int, row: Size) -> Bool {
+  @number == number and row < @rows
+}
+
+// Takes one line of the camera's frame with this number, at the time `now`.
+pub fn FrameStore.receive(edit self, number: Int, row: Size, line: [u8], now: Size) {
+  require row < @shape.height, line.size == @shape.line_size()
+  claim @shape == old @shape
+
+  // The camera can't disturb the picture on show.
+  claim identical(@showing, old @showing) and @has_picture == old @has_picture
+  claim @counts.shown == old @counts.shown and @counts.repeated == old @counts.repeated
+
+  // A frame is begun when its number changes, and is only dropped when a later one replaces it.
+  spec is_new = old @number != number
+  spec is_next = row == if is_new { 0 } else { old @rows }
+  spec is_finished = is_next and row == (old @shape).height - 1
+  claim @counts.begun == old @counts.begun + Int(is_new)
+  claim @counts.dropped
+    == old @counts.dropped
+      + Int(is_new and (old self).is_partway())
+      + Int(is_finished and old @has_waiting)
+  claim @has_waiting == (old @has_waiting or is_finished)
+
+  if @number != number {
+    if @is_partway() { @counts.dropped += 1 }
+    @counts.begun += 1
+    @number = number
+    @rows = 0
+    @arriving.begin(now)
+  }
+
+  // A line has been lost. The buffer still has an older frame's line in its place, so this frame
+  // can't be finished, and is counted as dropped when the next one begins.
+  if row != @rows { return }
+
+  @arriving.add_line(number, row, line)
+  @rows += 1
+  if @rows == @shape.height {
+    if @has_waiting { @counts.dropped += 1 }
+    swap(edit @arriving, edit @waiting)
+    @has_waiting = true
+  }
+}
+
+// Puts the newest whole frame on show. If there's no new one, the last is repeated.
+pub fn FrameStore.advance(edit self) {
+  claim @shape == old @shape and not @has_waiting
+  claim @has_picture == (old @has_picture or old @has_waiting)
+  claim identical(@showing, if old @has_waiting { old @waiting } else { old @showing })
+  claim @counts.shown == old @counts.shown + Int(old @has_waiting)
+  claim @counts.repeated == old @counts.repeated + Int(old @has_picture and not old @has_waiting)
+  claim @counts.begun == old @counts.begun and @counts.dropped == old @counts.dropped
+
+  if @has_waiting {
+    swap(edit @waiting, edit @showing)
+    @has_waiting = false
+    @has_picture = true
+    @counts.shown += 1
+  } else if @has_picture {
+    @counts.repeated += 1
+  }
+}
+
+// Returns a line of the picture on show, which is black until a whole frame has arrived.
+pub fn FrameStore.line(self, row: Size) -> [u8] {
+  require row < @shape.height
+  claim result.size == @shape.line_size()
+
+  @showing.picture.line(row)
+}
+
+fn FrameStore.is_partway(self) -> Bool { @number is not none and @rows < @shape.height }
+
+fn Frame.begin(edit self, now: Size) {
+  @began_at = now
+  @origins = proof_only([])
+}
+
+// This is the only code that writes a frame's pixels, so `origins` is true to them.
+fn Frame.add_line(edit self, number: Int, row: Size, line: [u8]) {
+  require row < @picture.shape.height, line.size == @picture.shape.line_size()
+  proved require row == @origins.size
+
+  @picture.set_line(row, line)
+  @origins = proof_only(@origins + [number])
+}
+
+// Whether just the top `rows` lines have been written, and all are from this camera frame.
+spec fn Frame.holds(self, rows: Int, number: Int) -> Bool {
+  @origins.size == rows and every origin in @origins { origin == number }
+}
+
+spec fn Frame.is_whole(self) -> Bool {
+  @origins.size > 0 and @holds(@picture.shape.height, @origins[0])
+}

@@ -1,0 +1,36 @@
+// One frame's pixels, in a buffer that never changes size.
+
+// A width or a height, in pixels.
+pub type Side = Int where 1 <= it <= 0xffff
+
+pub data Shape { width: Side, height: Side }
+
+// How many bytes a line takes.
+pub fn Shape.line_size(self) -> Size { 2 * @width }
+
+pub type Picture { pub readonly shape: Shape, pub readonly bytes: List<u8> }
+  where bytes.size == 2 * shape.width * shape.height
+
+// Returns a black picture.
+pub fn Picture.new(shape: Shape) -> Picture {
+  claim result.shape == shape
+
+  Picture { shape, bytes: List.filled(2 * shape.width * shape.height, u8(0)) }
+}
+
+pub fn Picture.line(self, row: Size) -> [u8] {
+  require row < @shape.height
+  claim result.size == @shape.line_size()
+
+  start = row * @shape.line_size()
+  @bytes[start..start + @shape.line_size()]
+}
+
+pub fn Picture.set_line(edit self, row: Size, line: [u8]) {
+  require row < @shape.height, line.size == @shape.line_size()
+  claim @shape == old @shape and @line(row) == line
+  claim every other in 0..@shape.height { other == row or @line(other) == (old self).line(other) }
+
+  start = row * @shape.line_size()
+  @bytes[start..start + line.size].copy_from(line)
+}
