@@ -1,0 +1,88 @@
+import ./src/plain { line_of }
+
+const red: Pixel = 0xf800
+const green: Pixel = 0x07e0
+const blue: Pixel = 0x001f
+
+data Pictures { program: List<Pixel> = [], preview: List<Pixel> = [] }
+
+fn Studio.send(edit self, camera: Size, frame: Int, color: Pixel) {
+  line = line_of(List.filled(@setup.shape.width, color))
+  for row in 0..@setup.shape.height { @receive_line(camera, frame, row, line) }
+}
+
+fn Studio.scan_rows(edit self, rows: Size) -> Pictures {
+  var pictures = Pictures {}
+  for _ in 0..rows {
+    var program = List.filled(@setup.shape.line_size(), u8(0xaa)), preview = copy program
+    @scan_line(edit program, edit preview)
+    pictures.program.append(program.load_le16s(pixel => pixel))
+    pictures.preview.append(preview.load_le16s(pixel => pixel))
+  }
+
+  pictures
+}
+
+fn Studio.scan(edit self) -> Pictures { @scan_rows(@setup.shape.height) }
+
+fn Studio.lamps(self) -> List<Bool> {
+  List.filled_by(@setup.cameras, camera => @is_lamp_lit(camera))
+}
+
+// Camera 0 is red and on the program, camera 1 is green and on the preview, and camera 2 is dead.
+fn ready_studio(width: picture.Side, height: picture.Side) -> Studio {
+  var studio = Studio.new(Setup { shape: Shape { width, height }, cameras: 3 })
+  studio.send(0, 0, red)
+  studio.send(1, 0, green)
+  studio.press(:program(:camera(0)))
+  studio.press(:preview(:camera(1)))
+  studio
+}
+
+test "a cut swaps the program and the preview, and moves the lamp" {
+  var studio = ready_studio(1, 2)
+  expect studio.scan() == Pictures { program: [red, red], preview: [green, green] }
+  expect studio.lamps() == [true, false, false]
+
+  studio.press(:cut)
+  expect studio.lamps() == [true, false, false]
+  expect studio.scan() == Pictures { program: [green, green], preview: [red, red] }
+  expect studio.lamps() == [false, true, false]
+}
+
+test "a button or a frame that comes partway down waits for the next picture" {
+  var studio = ready_studio(1, 2)
+  _ = studio.scan_rows(1)
+  studio.press(:cut)
+  studio.send(0, 1, blue)
+  expect studio.scan_rows(1) == Pictures { program: [red], preview: [green] }
+  expect studio.lamps() == [true, false, false]
+  expect studio.scan() == Pictures { program: [green, green], preview: [blue, blue] }
+}
+
+test "a camera that has sent nothing shows black, and its lamp is dark" {
+  var studio = ready_studio(1, 2)
+  studio.press(:program(:camera(2)))
+  expect studio.scan().program == [0, 0] and studio.lamps() == [false, false, false]
+}
+
+test "drops and repeats are counted against their own camera, on air or off" {
+  var studio = ready_studio(1, 2)
+  _ = studio.scan()
+  for frame in 1..=3 { studio.send(1, frame, blue) }
+  _ = studio.scan()
+  expect studio.counts(0) == Counts { begun: 1, shown: 1, repeated: 1 }
+  expect studio.counts(1) == Counts { begun: 4, shown: 2, dropped: 2 }
+  expect studio.counts(2) == Counts {}
+}
+
+test "bad lines and buttons are refused" {
+  var studio = ready_studio(1, 2)
+  expect studio.receive_line(3, 1, 0, [0, 0]) fails :no_such_camera
+  expect studio.receive_line(0, 1, 2, [0, 0]) fails :no_such_row
+  expect studio.receive_line(0, 1, 0, [0, 0, 0]) fails :wrong_line_size
+  expect studio.receive_line(0, 0, 0, [0, 0]) fails :line_sent_twice
+  expect studio.press(:program(:camera(3))) fails :no_such_camera
+  expect studio.press(:preview(:camera(3))) fails :no_such_camera
+  expect studio.scan() == Pictures { program: [red, red], preview: [green, green] }
+}
