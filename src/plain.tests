@@ -1,4 +1,6 @@
 // Slow and obvious versions of the pixel code, for tests to compare it with.
+import ./picture { Shape }
+import ./transition { Effect }
 
 pub fn plain_blend(from: u16, to: u16, weight: Int) -> u16 {
   var mixed = 0
@@ -12,4 +14,21 @@ pub fn plain_blend(from: u16, to: u16, weight: Int) -> u16 {
 
 pub fn line_of(pixels: [u16]) -> List<u8> {
   pixels.flat_map(pixel => [u8(pixel % 256), u8(pixel / 256)])
+}
+
+// Returns the incoming source's weight in one pixel.
+pub fn plain_weight(effect: Effect, done: Int, frames: Int, shape: Shape, x: Int, y: Int) -> Int {
+  :wipe(wipe) = effect else return 32 * done / frames
+  Shape { width, height } = shape
+  (across, down) = ((2 * x + 1 - width).abs(), (2 * y + 1 - height).abs())
+  radius = (width * width + height * height).isqrt() * done / frames
+  is_open = match wipe {
+    :left_to_right => x < width * done / frames
+    :top_to_bottom => y < height * done / frames
+    :box => across < width * done / frames and down < height * done / frames
+    :diamond => across + down < (width + height) * done / frames
+    :iris => across * across + down * down < radius * radius
+  }
+
+  if is_open { 32 } else { 0 }
 }
