@@ -11,16 +11,20 @@ import ./src/frame_store { FrameStore }
 import ./src/panel
 import ./src/picture
 import ./src/pixels
-
-pub type Panel = panel.Panel
-
-pub type Side = picture.Side
+import ./src/scene { Scene }
+import ./src/transition
 
 pub type Button = panel.Button
 pub type Counts = frame_store.Counts
+pub type Effect = transition.Effect
+pub type Frames = transition.Frames
+pub type Panel = panel.Panel
 pub type Pixel = pixels.Pixel
 pub type Shape = picture.Shape
+pub type Side = picture.Side
 pub type Source = panel.Source
+pub type Transition = transition.Transition
+pub type Wipe = transition.Wipe
 
 // Returns the pixel for a color whose channels go from 0 to 255.
 pub fn rgb(red: u8, green: u8, blue: u8) -> Pixel { pixels.rgb(red, green, blue) }
@@ -54,7 +58,7 @@ pub type Studio {
 
   // The panel as the buttons have left it, and as it was when this picture began.
   pub readonly panel: Panel = Panel {},
-  scene: Panel = Panel {},
+  scene: Scene,
 
   // The row that `scan_line` makes next.
   pub readonly row: Size = 0,
@@ -62,7 +66,8 @@ pub type Studio {
   claim @row < @setup.shape.height and @stores.size == @setup.cameras
   claim @black_line.size == @setup.shape.line_size()
   claim every store in @stores { store.shape == @setup.shape }
-  claim @panel.fits(@setup.cameras) and @scene.fits(@setup.cameras)
+  claim @panel.fits(@setup.cameras) and @scene.panel.fits(@setup.cameras)
+  claim @scene.shape == @setup.shape
 
 // Returns a studio with black on the program and the preview.
 pub fn Studio.new(setup: Setup) -> Studio {
@@ -72,6 +77,7 @@ pub fn Studio.new(setup: Setup) -> Studio {
     setup,
     stores: List.filled(setup.cameras, FrameStore.new(setup.shape)),
     black_line: List.filled(setup.shape.line_size(), u8(0)),
+    scene: Scene.new(setup.shape, Panel {}),
   }
 }
 
@@ -116,16 +122,18 @@ pub fn Studio.scan_line(edit self, edit program: [u8], edit preview: [u8]) {
   claim if old @row > 0 { identical(self, Studio { ..old self, row: @row }) }
 
   if @row == 0 { @begin_picture() }
-  program.copy_from(@source_line(@scene.program))
-  preview.copy_from(@source_line(@scene.preview))
+  outgoing = @source_line(@scene.panel.program)
+  incoming = @source_line(@scene.panel.preview)
+  @scene.render(@row, outgoing, incoming, edit program, edit preview)
   @row = if @row + 1 < @setup.shape.height { @row + 1 } else { 0 }
 }
 
 // Whether this camera is in the program picture that the last scanned line belongs to.
 pub fn Studio.is_lamp_lit(self, camera: Size) -> Bool {
   require camera < @setup.cameras
+  claim result == (@scene.has_pixel_from(:camera(camera)) and @stores[camera].has_picture)
 
-  @scene.program == :camera(camera) and @stores[camera].has_picture
+  @scene.shows(:camera(camera)) and @stores[camera].has_picture
 }
 
 // Returns how many of this camera's frames have been shown, dropped and repeated.
@@ -137,7 +145,8 @@ pub fn Studio.counts(self, camera: Size) -> Counts {
 
 fn Studio.begin_picture(edit self) {
   for edit store in @stores { store.advance() }
-  @scene = @panel
+  @panel.advance()
+  @scene = Scene.new(@setup.shape, @panel)
 }
 
 fn Studio.source_line(self, source: Source) -> [u8] {

@@ -86,3 +86,45 @@ test "bad lines and buttons are refused" {
   expect studio.press(:preview(:camera(3))) fails :no_such_camera
   expect studio.scan() == Pictures { program: [red, red], preview: [green, green] }
 }
+
+test "a wipe crosses the picture, with both lamps lit, and then swaps the buses" {
+  var studio = ready_studio(3, 1)
+  studio.press(:auto(:wipe(:left_to_right), 3))
+  expect studio.scan().program == [green, red, red] and studio.lamps() == [true, true, false]
+  expect studio.scan() == Pictures { program: [green, green, red], preview: [green, green, green] }
+  expect studio.scan() == Pictures { program: [green, green, green], preview: [red, red, red] }
+  expect studio.lamps() == [false, true, false] and studio.panel.transition is none
+}
+
+test "a dissolve blends the two cameras" {
+  var studio = ready_studio(5, 1)
+  studio.press(:auto(:dissolve, 2))
+  expect studio.scan().program == List.filled(5, rgb(128, 128, 0))
+  expect studio.lamps() == [true, true, false]
+}
+
+test "a slow transition doesn't light the next lamp until that camera can be seen" {
+  var studio = ready_studio(32, 1)
+  studio.press(:auto(each(Effect.dissolve, :wipe(:left_to_right)), 64))
+  expect studio.scan().program == List.filled(32, red) and studio.lamps() == [true, false, false]
+  expect studio.scan().program != List.filled(32, red) and studio.lamps() == [true, true, false]
+}
+
+test "a lamp goes out as soon as a wipe has covered its camera" {
+  var studio = ready_studio(2, 1)
+  studio.press(:auto(:wipe(:diamond), 10))
+  for _ in 0..6 { expect studio.scan().program == [red, red] }
+  expect studio.scan().program == [green, green] and studio.lamps() == [false, true, false]
+  expect studio.panel.transition is not none
+}
+
+test "a second auto is ignored, and a cut ends the transition" {
+  var studio = ready_studio(4, 1)
+  studio.press(:auto(:wipe(:left_to_right), 4))
+  _ = studio.scan()
+  studio.press(:auto(:dissolve, 1))
+  expect studio.scan().program == [green, green, red, red]
+
+  studio.press(:cut)
+  for _ in 0..3 { expect studio.scan().program == [green, green, green, green] }
+}

@@ -18,7 +18,7 @@ pub data LineMix { start: Size, end: Size, weight: Weight = full_weight } where 
 
 pub const unmixed = LineMix { start: 0, end: 0 }
 
-pub fn Transition.line_mix(self, shape: Shape, row: Size) -> LineMix {
+internal fn Transition.line_mix(self, shape: Shape, row: Size) -> LineMix {
   require row < shape.height
   claim result.end <= shape.width
 
