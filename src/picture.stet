@@ -1,4 +1,5 @@
 // One frame's pixels, in a buffer that never changes size.
+import ./pixels { Pixel }
 
 // A width or a height, in pixels.
 pub type Side = Int where 1 <= it <= 0xffff
@@ -33,4 +34,19 @@ pub fn Picture.set_line(edit self, row: Size, line: [u8]) {
 
   start = row * @shape.line_size()
   @bytes[start..start + line.size].copy_from(line)
+}
+
+pub fn Picture.clear(edit self) {
+  claim @shape == old @shape
+
+  @bytes.fill(0)
+}
+
+pub fn Picture.fill_square(edit self, left: Size, top: Size, side: Side, color: Pixel) {
+  require left + side <= @shape.width, top + side <= @shape.height
+  claim @shape == old @shape
+
+  for y in top..top + side {
+    for x in left..left + side { pixels.set_pixel(edit @bytes, y * @shape.width + x, color) }
+  }
 }

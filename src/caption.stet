@@ -1,0 +1,149 @@
+// A caption: centered white letters on a see-through band, at the bottom of the picture.
+//
+// The letters are drawn once, when the text is loaded, so keying a line costs one blend and one
+// "or" for every four pixels.
+import ./font { glyph_height, glyph_width }
+import ./picture { Picture, Shape, Side }
+import ./pixels { blend_word, pixel_at, set_pixel }
+
+// A character with the gap after it, and a line with the gap below it, in the font's dots.
+const cell_width = glyph_width + 1
+const cell_height = glyph_height + 1
+
+// The band above the first line, in dots.
+const padding = 3
+
+// Four pixels of the band's navy blue, which is blended half and half with the picture.
+const band_color: u64 = 0x0008_0008_0008_0008
+const band_weight = 16
+
+// How many characters fit across the picture, and how many lines fit down it.
+pub data CaptionRoom { columns: Size, lines: Size }
+
+pub type CaptionError = unknown_character(Char) | too_large(CaptionRoom)
+
+CaptionError is Shown {
+  fn text(self) -> Text {
+    match self {
+      :unknown_character(character) => "the caption font has no character U+{Int(character).hex(4)}"
+      :too_large(room) => "a caption has room for {room.lines} lines of {room.columns} characters"
+    }
+  }
+}
+
+pub type Caption {
+  // White where there's a letter, and black elsewhere.
+  pub readonly letters: Picture,
+
+  // The band covers the rows from `top` up to `bottom`.
+  top: Size = 0,
+  bottom: Size = 0,
+}
+
+// Returns an empty caption, which has no band.
+pub fn Caption.new(shape: Shape) -> Caption {
+  claim result.letters.shape == shape
+
+  Caption { letters: Picture.new(shape) }
+}
+
+// Replaces the text. If that fails, the old text stays.
+pub fn Caption.load(edit self, lines: [Str]) {
+  claim @letters.shape == old @letters.shape
+  claim if fails { identical(self, old self) }
+
+  grid = Grid.of(@letters.shape)
+  room = grid.room()
+  for line in lines {
+    for character in line.chars {
+      if character is not ' '..='~' { fail CaptionError.unknown_character(character) }
+    }
+  }
+
+  if lines.size > room.lines or lines.any(line => line.size > room.columns) {
+    fail CaptionError.too_large(room)
+  }
+
+  @letters.clear()
+  first = grid.height - lines.size * cell_height
+  for index, line in lines {
+    grid.draw_line(edit @letters, line, first + index * cell_height)
+  }
+
+  @bottom = grid.height * grid.dot
+  @top = if lines.is_empty() { @bottom } else { (first - padding) * grid.dot }
+}
+
+// Puts the caption over one line of a picture.
+pub fn Caption.key(self, row: Size, edit line: [u8]) {
+  require row < @letters.shape.height, line.size == @letters.shape.line_size()
+
+  if @top <= row < @bottom { key_band(@letters.line(row), edit line) }
+}
+
+// Whether a letter hides this pixel of the picture. The band never does.
+pub fn Caption.hides(self, x: Size, row: Size) -> Bool {
+  require row < @letters.shape.height, x < @letters.shape.width
+
+  @top <= row < @bottom and pixel_at(@letters.line(row), x) != pixels.black
+}
+
+simd fn key_band(letters: [u8], edit line: [u8]) {
+  require letters.size == line.size
+
+  words = line.size / 8
+  for word in 0..words {
+    at = 8 * word
+    line.store_le64(at, key_word(line.load_le64(at), letters.load_le64(at)))
+  }
+
+  for x in 4 * words..line.size / 2 {
+    set_pixel(edit line, x, u16.wrap(key_word(pixel_at(line, x), pixel_at(letters, x))))
+  }
+}
+
+inline fn key_word(behind: u64, letters: u64) -> u64 {
+  blend_word(behind, band_color, band_weight) | letters
+}
+
+// The part of the picture that a caption may use, measured in the font's dots. Each of those is a
+// square, `dot` pixels wide.
+type Grid { dot: Side, width: Size, height: Size } where width <= 0xffff and height <= 0xffff
+
+// The letters grow with the picture, and the band stops a little above its bottom edge.
+fn Grid.of(shape: Shape) -> Grid {
+  claim result.fits(shape)
+
+  dot = max(min(shape.width / 160, shape.height / 120), 1)
+  Grid { dot, width: shape.width / dot, height: (shape.height - shape.height / 16) / dot }
+}
+
+fn Grid.room(self) -> CaptionRoom {
+  CaptionRoom { columns: @width / cell_width, lines: max(@height - padding, 0) / cell_height }
+}
+
+fn Grid.draw_line(self, edit letters: Picture, text: Str, top: Size) {
+  require @fits(letters.shape), text.size * cell_width <= @width, top + cell_height <= @height
+  claim letters.shape == old letters.shape
+
+  left = (@width - text.size * cell_width + 1) / 2
+  for index, byte in text.bytes {
+    character = font.Printable.of(byte) else panic("the text was checked as it was loaded")
+    for y in 0..glyph_height {
+      for x in 0..glyph_width {
+        if font.has_dot(character, x, y) {
+          letters.fill_square(
+            (left + index * cell_width + x) * @dot,
+            (top + y) * @dot,
+            @dot,
+            pixels.white,
+          )
+        }
+      }
+    }
+  }
+}
+
+fn Grid.fits(self, shape: Shape) -> Bool {
+  @width * @dot <= shape.width and @height * @dot <= shape.height
+}
