@@ -7,6 +7,7 @@ pub module
 
 must only panic explicitly
 
+import ./src/caption { Caption }
 import ./src/frame_store { FrameStore }
 import ./src/panel
 import ./src/picture
@@ -15,6 +16,9 @@ import ./src/scene { Scene }
 import ./src/transition
 
 pub type Button = panel.Button
+pub type CaptionError = caption.CaptionError
+pub type CaptionMode = panel.CaptionMode
+pub type CaptionRoom = caption.CaptionRoom
 pub type Counts = frame_store.Counts
 pub type Effect = transition.Effect
 pub type Frames = transition.Frames
@@ -56,8 +60,11 @@ pub type Studio {
   stores: List<FrameStore>,
   black_line: List<u8>,
 
-  // The panel as the buttons have left it, and as it was when this picture began.
+  // What the operator has asked for, which the next picture takes up.
   pub readonly panel: Panel = Panel {},
+  next_caption: Caption,
+  has_new_caption: Bool = false,
+
   scene: Scene,
 
   // The row that `scan_line` makes next.
@@ -66,8 +73,8 @@ pub type Studio {
   claim @row < @setup.shape.height and @stores.size == @setup.cameras
   claim @black_line.size == @setup.shape.line_size()
   claim every store in @stores { store.shape == @setup.shape }
-  claim @panel.fits(@setup.cameras) and @scene.panel.fits(@setup.cameras)
-  claim @scene.shape == @setup.shape
+  claim @panel.fits(@setup.cameras) and @scene.panel().fits(@setup.cameras)
+  claim @scene.shape() == @setup.shape and @next_caption.letters.shape == @setup.shape
 
 // Returns a studio with black on the program and the preview.
 pub fn Studio.new(setup: Setup) -> Studio {
@@ -77,7 +84,8 @@ pub fn Studio.new(setup: Setup) -> Studio {
     setup,
     stores: List.filled(setup.cameras, FrameStore.new(setup.shape)),
     black_line: List.filled(setup.shape.line_size(), u8(0)),
-    scene: Scene.new(setup.shape, Panel {}),
+    next_caption: Caption.new(setup.shape),
+    scene: Scene.new(setup.shape),
   }
 }
 
@@ -112,6 +120,20 @@ pub fn Studio.press(edit self, button: Button) fails Refusal {
   @panel.press(button)
 }
 
+// Sets the caption's text, from the next picture on. The `:caption` button says where it's shown.
+pub fn Studio.load_caption(edit self, lines: [Str]) fails CaptionError {
+  claim never allocates
+  claim if fails { identical(self, old self) }
+  claim identical(self, Studio {
+    ..old self,
+    next_caption: @next_caption,
+    has_new_caption: @has_new_caption,
+  })
+
+  @next_caption.load(lines)
+  @has_new_caption = true
+}
+
 // Makes the next line of the program and of the preview.
 pub fn Studio.scan_line(edit self, edit program: [u8], edit preview: [u8]) {
   require program.size == @setup.shape.line_size(), preview.size == program.size
@@ -122,8 +144,8 @@ pub fn Studio.scan_line(edit self, edit program: [u8], edit preview: [u8]) {
   claim if old @row > 0 { identical(self, Studio { ..old self, row: @row }) }
 
   if @row == 0 { @begin_picture() }
-  outgoing = @source_line(@scene.panel.program)
-  incoming = @source_line(@scene.panel.preview)
+  outgoing = @source_line(@scene.panel().program)
+  incoming = @source_line(@scene.panel().preview)
   @scene.render(@row, outgoing, incoming, edit program, edit preview)
   @row = if @row + 1 < @setup.shape.height { @row + 1 } else { 0 }
 }
@@ -146,7 +168,8 @@ pub fn Studio.counts(self, camera: Size) -> Counts {
 fn Studio.begin_picture(edit self) {
   for edit store in @stores { store.advance() }
   @panel.advance()
-  @scene = Scene.new(@setup.shape, @panel)
+  @scene.begin(@panel, edit @next_caption, @has_new_caption)
+  @has_new_caption = false
 }
 
 fn Studio.source_line(self, source: Source) -> [u8] {

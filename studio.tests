@@ -3,6 +3,7 @@ import ./src/plain { line_of }
 const red: Pixel = 0xf800
 const green: Pixel = 0x07e0
 const blue: Pixel = 0x001f
+const white: Pixel = 0xffff
 
 data Pictures { program: List<Pixel> = [], preview: List<Pixel> = [] }
 
@@ -127,4 +128,45 @@ test "a second auto is ignored, and a cut ends the transition" {
 
   studio.press(:cut)
   for _ in 0..3 { expect studio.scan().program == [green, green, green, green] }
+}
+
+test "a cued caption is on the preview, and one that's on air is on both" {
+  var studio = ready_studio(6, 13)
+  studio.load_caption(["I"])
+  for (mode, on_program, on_preview) in [
+    (CaptionMode.cued, 0, 11),
+    (:on_air, 11, 11),
+    (:off, 0, 0),
+  ] {
+    studio.press(:caption(mode))
+    pictures = studio.scan()
+    expect pictures.program.count(pixel => pixel == white) == on_program
+    expect pictures.preview.count(pixel => pixel == white) == on_preview
+  }
+}
+
+test "new text waits for the next picture, and refused text changes nothing" {
+  var studio = ready_studio(6, 13)
+  studio.load_caption(["I"])
+  studio.press(:caption(:on_air))
+  whole = studio.scan()
+  top = studio.scan_rows(5)
+  studio.load_caption(["-"])
+  expect studio.load_caption(["too long"]) fails :too_large(_)
+  expect top.program + studio.scan_rows(8).program == whole.program
+  for _ in 0..3 {
+    expect studio.scan().program.count(pixel => pixel == white) == 5
+  }
+}
+
+test "a camera that's wholly behind a letter has a dark lamp" {
+  var studio = ready_studio(7, 13)
+  studio.load_caption(["I"])
+  studio.press(:caption(:on_air))
+  before = studio.scan()
+
+  // The diamond opens with the middle pixel, which is on the letter's stem.
+  studio.press(:auto(:wipe(:diamond), 10))
+  expect studio.scan() == before and studio.lamps() == [true, false, false]
+  expect studio.scan() != before and studio.lamps() == [true, true, false]
 }

@@ -4,16 +4,21 @@ import ./transition { Effect, Frames, Transition }
 // Cameras are numbered from 0.
 pub type Source = black | camera(Size)
 
+// A cued caption is only on the preview, where it can be checked. One that's on air is on both.
+pub type CaptionMode = off | cued | on_air
+
 pub type Button =
   | program(Source)       // Puts a source straight on air.
   | preview(Source)       // Lines up the next source.
   | cut                   // Swaps the program and the preview, and ends any transition.
   | auto(Effect, Frames)  // Makes that swap gradually, unless a transition is already running.
+  | caption(CaptionMode)
 
 pub data Panel {
   program: Source = :black,
   preview: Source = :black,
   transition: Transition? = none,
+  caption: CaptionMode = :off,
 }
 
 pub fn Panel.press(edit self, button: Button) {
@@ -22,6 +27,7 @@ pub fn Panel.press(edit self, button: Button) {
     :preview(source) => @preview = source
     :cut => @cut()
     :auto(effect, frames) => if @transition is none { @transition = Transition { effect, frames } }
+    :caption(mode) => @caption = mode
   }
 }
 

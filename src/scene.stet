@@ -1,5 +1,6 @@
 // What the picture that's being scanned is made of. It's fixed at the top line, so the lamps are
 // right for the whole picture before any of it has gone out.
+import ./caption { Caption }
 import ./panel { Panel, Source }
 import ./picture { Shape }
 import ./pixels { full_weight }
@@ -8,34 +9,44 @@ import ./transition { LineMix, unmixed }
 // The program bus, whose source is going out, and the preview bus, whose source is coming in.
 type Bus = outgoing | incoming
 
-pub type Scene {
-  pub readonly shape: Shape,
-  pub readonly panel: Panel,
-  shows_outgoing: Bool,
-  shows_incoming: Bool,
+type Layers { shape: Shape, panel: Panel, caption: Caption } where caption.letters.shape == shape
+
+pub type Scene { layers: Layers, shows_outgoing: Bool, shows_incoming: Bool }
+  claim @shows_outgoing == @layers.is_seen(:outgoing)
+  claim @shows_incoming == @layers.is_seen(:incoming)
+
+pub fn Scene.new(shape: Shape) -> Scene {
+  claim result.shape() == shape and result.panel() == Panel {}
+
+  layers = Layers { shape, panel: Panel {}, caption: Caption.new(shape) }
+  (shows_outgoing, shows_incoming) = (layers.find_pixel(:outgoing), layers.find_pixel(:incoming))
+  Scene { layers, shows_outgoing, shows_incoming }
 }
-  claim @shows_outgoing == is_seen(@shape, @panel, :outgoing)
-  claim @shows_incoming == is_seen(@shape, @panel, :incoming)
 
-pub fn Scene.new(shape: Shape, panel: Panel) -> Scene {
-  claim result.shape == shape and result.panel == panel
+pub fn Scene.shape(self) -> Shape { @layers.shape }
 
-  Scene {
-    shape,
-    panel,
-    shows_outgoing: find_pixel(shape, panel, :outgoing),
-    shows_incoming: find_pixel(shape, panel, :incoming),
-  }
+pub fn Scene.panel(self) -> Panel { @layers.panel }
+
+// Starts a picture. If the caption is new, the scene takes it, and gives back its old buffer.
+pub fn Scene.begin(edit self, panel: Panel, edit caption: Caption, is_new: Bool) {
+  require caption.letters.shape == @shape()
+  claim @shape() == (old self).shape() and @panel() == panel and caption.letters.shape == @shape()
+
+  @layers.panel = panel
+  if is_new { swap(edit @layers.caption, edit caption) }
+  @shows_outgoing = @layers.find_pixel(:outgoing)
+  @shows_incoming = @layers.find_pixel(:incoming)
 }
 
 // Whether any pixel of the program takes anything from this source.
 pub fn Scene.shows(self, source: Source) -> Bool {
   claim result == @has_pixel_from(source)
 
-  (@shows_outgoing and @panel.program == source) or (@shows_incoming and @panel.preview == source)
+  (@shows_outgoing and @panel().program == source)
+    or (@shows_incoming and @panel().preview == source)
 }
 
-// Makes a line of each output from a line of each bus.
+// The line pipeline, which makes a line of each output from a line of each bus.
 pub fn Scene.render(
   self,
   row: Size,
@@ -44,61 +55,78 @@ pub fn Scene.render(
   edit program: [u8],
   edit preview: [u8],
 ) {
-  require row < @shape.height, program.size == @shape.line_size(), preview.size == program.size
+  require row < @shape().height, program.size == @shape().line_size(), preview.size == program.size
   require outgoing.size == program.size, incoming.size == program.size
 
-  line_mix(@shape, @panel, row).render(outgoing, incoming, edit program)
+  @layers.line_mix(row).render(outgoing, incoming, edit program)
+  if @panel().caption == :on_air { @layers.caption.key(row, edit program) }
+
   preview.copy_from(incoming)
+  if @panel().caption != :off { @layers.caption.key(row, edit preview) }
 }
 
-fn line_mix(shape: Shape, panel: Panel, row: Size) -> LineMix {
-  require row < shape.height
-  claim result.end <= shape.width
+fn Layers.line_mix(self, row: Size) -> LineMix {
+  require row < @shape.height
+  claim result.end <= @shape.width
 
-  if panel.transition is some(transition) { transition.line_mix(shape, row) } else { unmixed }
+  if @panel.transition is some(transition) { transition.line_mix(@shape, row) } else { unmixed }
 }
 
-// Looks for a pixel of the program that takes something from this bus.
-fn find_pixel(shape: Shape, panel: Panel, bus: Bus) -> Bool {
-  claim result == is_seen(shape, panel, bus)
+// Looks for a pixel of the program that takes something from this bus. That's nearly always the
+// first one tried, so it costs at most a few steps for each line.
+fn Layers.find_pixel(self, bus: Bus) -> Bool {
+  claim result == @is_seen(bus)
 
-  for row in 0..shape.height {
-    if find_in_line(line_mix(shape, panel, row), shape.width, bus) { return true }
+  for row in 0..@shape.height {
+    if @find_in_line(row, @line_mix(row), bus) { return true }
   }
 
   false
 }
 
-fn find_in_line(mix: LineMix, width: Size, bus: Bus) -> Bool {
-  require mix.end <= width
-  claim result == is_seen_in_line(mix, width, bus)
-
-  // If a pixel shows the bus, then one of these three does.
-  prove if width > 0 { share(mix, 0, bus) >= 0 and share(mix, width - 1, bus) >= 0 }
-  prove share(mix, mix.start, bus) >= 0
+fn Layers.find_in_line(self, row: Size, mix: LineMix, bus: Bus) -> Bool {
+  require row < @shape.height, mix.end <= @shape.width
+  claim result == @is_seen_in_line(row, mix, bus)
 
   match bus {
-    :incoming => mix.weight > 0 and mix.start < mix.end
-    :outgoing =>
-      mix.start > 0 or mix.end < width or (mix.weight < full_weight and mix.start < mix.end)
+    :incoming => mix.weight > 0 and @has_gap(row, mix.start, mix.end)
+    :outgoing => @has_gap(row, 0, mix.start)
+      or @has_gap(row, mix.end, @shape.width)
+      or (mix.weight < full_weight and @has_gap(row, mix.start, mix.end))
   }
+}
+
+// Whether the caption's letters leave any of these pixels of the program uncovered.
+fn Layers.has_gap(self, row: Size, start: Size, end: Size) -> Bool {
+  require row < @shape.height, end <= @shape.width
+  claim result == any x in start..end { @is_uncovered(x, row) }
+
+  for x in start..end {
+    if @panel.caption != :on_air or not @caption.hides(x, row) { return true }
+  }
+
+  false
 }
 
 // The rule for the lamps, a pixel at a time.
 
 pub spec fn Scene.has_pixel_from(self, source: Source) -> Bool {
-  (@panel.program == source and is_seen(@shape, @panel, :outgoing))
-    or (@panel.preview == source and is_seen(@shape, @panel, :incoming))
+  (@layers.panel.program == source and @layers.is_seen(:outgoing))
+    or (@layers.panel.preview == source and @layers.is_seen(:incoming))
 }
 
-spec fn is_seen(shape: Shape, panel: Panel, bus: Bus) -> Bool {
-  any row in 0..shape.height {
-    is_seen_in_line(line_mix(shape, panel, row), shape.width, bus)
-  }
+spec fn Layers.is_seen(self, bus: Bus) -> Bool {
+  any row in 0..@shape.height { @is_seen_in_line(row, @line_mix(row), bus) }
 }
 
-spec fn is_seen_in_line(mix: LineMix, width: Int, bus: Bus) -> Bool {
-  any x in 0..width { share(mix, x, bus) > 0 }
+spec fn Layers.is_seen_in_line(self, row: Int, mix: LineMix, bus: Bus) -> Bool {
+  any x in 0..@shape.width { share(mix, x, bus) > 0 and @is_uncovered(x, row) }
+}
+
+spec fn Layers.is_uncovered(self, x: Int, row: Int) -> Bool {
+  0 <= x < @shape.width
+    and 0 <= row < @shape.height
+    and not (@panel.caption == :on_air and @caption.hides(x, row))
 }
 
 spec fn share(mix: LineMix, x: Int, bus: Bus) -> Int {
