@@ -8,6 +8,7 @@ pub module
 must only panic explicitly
 
 import ./src/caption { Caption }
+import ./src/delay_line { DelayLine }
 import ./src/frame_store { FrameStore }
 import ./src/panel
 import ./src/picture
@@ -36,9 +37,21 @@ pub fn rgb(red: u8, green: u8, blue: u8) -> Pixel { pixels.rgb(red, green, blue)
 // Returns a pixel's red, green and blue, from 0 to 255.
 pub fn to_rgb(pixel: Pixel) -> [u8; 3] { pixels.to_rgb(pixel) }
 
+// A frame store delays a camera by one to two frames, so this leaves room for one that runs slow.
+const max_delay_frames = 3
+
+pub type LipSync =
+  | tracking  // The sound has the same delay as the camera on air, and skips when that jumps.
+  | steady    // The delay is a frame and a half. That never skips, and is up to half a frame out.
+
+// The sample rate divided by the frame rate, such as 1920 for 48 kHz at 25 frames a second.
+pub type SamplesPerFrame = Int where 0 <= it <= 0xffff_ffff
+
 pub data Setup {
   shape: Shape,  // The size of every picture, in and out.
   cameras: Size,
+  samples_per_frame: SamplesPerFrame,
+  lip_sync: LipSync = :tracking,
 }
 
 // A call that's refused changes nothing.
@@ -66,13 +79,18 @@ pub type Studio {
   has_new_caption: Bool = false,
 
   scene: Scene,
+  sound: DelayLine,
+
+  // The studio's clock, which is the number of lines that have been scanned.
+  now: Size = 0,
 
   // The row that `scan_line` makes next.
   pub readonly row: Size = 0,
 }
   claim @row < @setup.shape.height and @stores.size == @setup.cameras
   claim @black_line.size == @setup.shape.line_size()
-  claim every store in @stores { store.shape == @setup.shape }
+  claim every store in @stores { store.shape == @setup.shape and store.began_by(@now) }
+  claim @sound.max_delay() == max_delay_frames * @setup.samples_per_frame
   claim @panel.fits(@setup.cameras) and @scene.panel().fits(@setup.cameras)
   claim @scene.shape() == @setup.shape and @next_caption.letters.shape == @setup.shape
 
@@ -80,12 +98,14 @@ pub type Studio {
 pub fn Studio.new(setup: Setup) -> Studio {
   claim result.setup == setup
 
+  frame = setup.samples_per_frame
   Studio {
     setup,
     stores: List.filled(setup.cameras, FrameStore.new(setup.shape)),
     black_line: List.filled(setup.shape.line_size(), u8(0)),
     next_caption: Caption.new(setup.shape),
     scene: Scene.new(setup.shape),
+    sound: DelayLine.new(frame * 3 / 2, max_delay_frames * frame, fade_size: frame / 8),
   }
 }
 
@@ -104,7 +124,7 @@ pub fn Studio.receive_line(edit self, camera: Size, frame: Int, row: Size, line:
   if row >= @setup.shape.height { fail Refusal.no_such_row }
   if line.size != @setup.shape.line_size() { fail Refusal.wrong_line_size }
   if @stores[camera].has_received(frame, row) { fail Refusal.line_sent_twice }
-  @stores[camera].receive(frame, row, line, 0)
+  @stores[camera].receive(frame, row, line, @now)
 }
 
 // Presses a button, which acts on the next picture to begin.
@@ -134,19 +154,37 @@ pub fn Studio.load_caption(edit self, lines: [Str]) fails CaptionError {
   @has_new_caption = true
 }
 
-// Makes the next line of the program and of the preview.
-pub fn Studio.scan_line(edit self, edit program: [u8], edit preview: [u8]) {
+// Returns how many samples of sound go with the next line. A picture's lines share them out as
+// evenly as they can.
+pub fn Studio.samples_in_line(self) -> Size { @samples_above(@row + 1) - @samples_above(@row) }
+
+// Makes the next line of the program and of the preview. It takes the sound that the microphone
+// picked up during that line, and gives the sound that goes out with it.
+pub fn Studio.scan_line(
+  edit self,
+  microphone: [i16],
+  edit program: [u8],
+  edit preview: [u8],
+  edit sound: [i16],
+) {
+  require microphone.size == @samples_in_line(), sound.size == microphone.size
   require program.size == @setup.shape.line_size(), preview.size == program.size
   claim never allocates
   claim @setup == old @setup and @row == (old @row + 1) % @setup.shape.height
 
   // Below the top line, the cameras' frames and the panel's settings stay as they are.
-  claim if old @row > 0 { identical(self, Studio { ..old self, row: @row }) }
+  claim if old @row > 0 {
+    identical(self, Studio { ..old self, row: @row, now: @now, sound: @sound })
+  }
+
+  claim if old @row > 0 or @setup.lip_sync == :steady { @sound.delay == old @sound.delay }
 
   if @row == 0 { @begin_picture() }
   outgoing = @source_line(@scene.panel().program)
   incoming = @source_line(@scene.panel().preview)
   @scene.render(@row, outgoing, incoming, edit program, edit preview)
+  @sound.play(microphone, edit sound)
+  @now += 1
   @row = if @row + 1 < @setup.shape.height { @row + 1 } else { 0 }
 }
 
@@ -157,6 +195,9 @@ pub fn Studio.is_lamp_lit(self, camera: Size) -> Bool {
 
   @scene.shows(:camera(camera)) and @stores[camera].has_picture
 }
+
+// Returns how many samples the sound is running behind the microphone.
+pub fn Studio.sound_delay(self) -> Size { @sound.delay }
 
 // Returns how many of this camera's frames have been shown, dropped and repeated.
 pub fn Studio.counts(self, camera: Size) -> Counts {
@@ -170,6 +211,32 @@ fn Studio.begin_picture(edit self) {
   @panel.advance()
   @scene.begin(@panel, edit @next_caption, @has_new_caption)
   @has_new_caption = false
+  if @setup.lip_sync == :tracking { @match_sound_to_picture() }
+}
+
+// A repeated picture leaves the delay alone, or a stalled camera would make the sound stutter.
+fn Studio.match_sound_to_picture(edit self) {
+  camera = @leading_camera() else return
+  began_at = @stores[camera].fresh_since() else return
+  height = @setup.shape.height
+  age = min(@now - began_at, max_delay_frames * height)
+  @sound.set_delay((age * @setup.samples_per_frame).ceil_div(height))
+}
+
+// Returns the camera that the sound keeps step with. While two are on air, it's the outgoing one.
+fn Studio.leading_camera(self) -> Size? {
+  claim if result is some(camera) { camera < @setup.cameras and @is_lamp_lit(camera) }
+
+  if @scene.panel().program is :camera(camera) and @is_lamp_lit(camera) { return camera }
+  if @scene.panel().preview is :camera(camera) and @is_lamp_lit(camera) { return camera }
+  none
+}
+
+// Returns how many of a picture's samples go with the lines above this row.
+fn Studio.samples_above(self, row: Size) -> Size {
+  require row <= @setup.shape.height
+
+  row * @setup.samples_per_frame / @setup.shape.height
 }
 
 fn Studio.source_line(self, source: Source) -> [u8] {

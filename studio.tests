@@ -16,7 +16,8 @@ fn Studio.scan_rows(edit self, rows: Size) -> Pictures {
   var pictures = Pictures {}
   for _ in 0..rows {
     var program = List.filled(@setup.shape.line_size(), u8(0xaa)), preview = copy program
-    @scan_line(edit program, edit preview)
+    var sound = List.filled(@samples_in_line(), i16(0))
+    @scan_line(copy sound, edit program, edit preview, edit sound)
     pictures.program.append(program.load_le16s(pixel => pixel))
     pictures.preview.append(preview.load_le16s(pixel => pixel))
   }
@@ -32,7 +33,8 @@ fn Studio.lamps(self) -> List<Bool> {
 
 // Camera 0 is red and on the program, camera 1 is green and on the preview, and camera 2 is dead.
 fn ready_studio(width: picture.Side, height: picture.Side) -> Studio {
-  var studio = Studio.new(Setup { shape: Shape { width, height }, cameras: 3 })
+  var studio =
+    Studio.new(Setup { shape: Shape { width, height }, cameras: 3, samples_per_frame: 10 * height })
   studio.send(0, 0, red)
   studio.send(1, 0, green)
   studio.press(:program(:camera(0)))
@@ -169,4 +171,58 @@ test "a camera that's wholly behind a letter has a dark lamp" {
   studio.press(:auto(:wipe(:diamond), 10))
   expect studio.scan() == before and studio.lamps() == [true, false, false]
   expect studio.scan() != before and studio.lamps() == [true, true, false]
+}
+
+test "a picture's lines share out all of its samples" {
+  var studio =
+    Studio.new(Setup { shape: Shape { width: 1, height: 4 }, cameras: 0, samples_per_frame: 10 })
+  for expected in [2, 3, 2, 3, 2] {
+    expect studio.samples_in_line() == expected
+    _ = studio.scan_rows(1)
+  }
+}
+
+test "the sound takes the delay of the camera on air" {
+  var studio = ready_studio(2, 4)
+  _ = studio.scan_rows(1)
+  studio.send(0, 1, red)
+  _ = studio.scan_rows(2)
+  studio.send(1, 1, green)
+  _ = studio.scan_rows(2)
+  expect studio.sound_delay() == 30
+
+  // It stays with the outgoing camera until a transition is over.
+  studio.press(:auto(:dissolve, 2))
+  for (frame, delay) in [(2, 30), (3, 10)] {
+    studio.send(0, frame, red)
+    _ = studio.scan_rows(2)
+    studio.send(1, frame, green)
+    _ = studio.scan_rows(2)
+    expect studio.sound_delay() == delay
+  }
+}
+
+test "the sound follows a camera that fades up from black" {
+  var studio = ready_studio(2, 4)
+  studio.press(:program(:black))
+  _ = studio.scan_rows(3)
+  expect studio.sound_delay() == 60
+
+  studio.send(1, 1, green)
+  studio.press(:auto(:dissolve, 2))
+  _ = studio.scan_rows(2)
+  expect studio.sound_delay() == 10
+}
+
+test "a stalled camera leaves the delay alone, and a very late frame gets the longest" {
+  var studio = ready_studio(1, 2)
+  studio.receive_line(0, 1, 0, [0, 0])
+  for _ in 0..9 {
+    _ = studio.scan()
+    expect studio.sound_delay() == 0
+  }
+
+  studio.receive_line(0, 1, 1, [0, 0])
+  _ = studio.scan()
+  expect studio.sound_delay() == 60
 }

@@ -35,6 +35,7 @@ pub type FrameStore {
 
   has_waiting: Bool = false,
   pub readonly has_picture: Bool = false,
+  is_repeat: Bool = false,
 }
   claim @arriving.picture.shape == @shape and @waiting.picture.shape == @shape
   claim @showing.picture.shape == @shape
@@ -50,6 +51,7 @@ pub type FrameStore {
 
 pub fn FrameStore.new(shape: Shape) -> FrameStore {
   claim result.shape == shape and result.counts == Counts {} and not result.has_picture
+  claim result.began_by(0)
 
   blank = Frame { picture: Picture.new(shape) }
   FrameStore { shape, arriving: blank, waiting: blank, showing: blank }
@@ -64,6 +66,7 @@ pub fn FrameStore.has_received(self, number: Int, row: Size) -> Bool {
 pub fn FrameStore.receive(edit self, number: Int, row: Size, line: [u8], now: Size) {
   require row < @shape.height, line.size == @shape.line_size()
   claim @shape == old @shape
+  claim if (old self).began_by(now) { @began_by(now) }
 
   // The camera can't disturb the picture on show.
   claim identical(@showing, old @showing) and @has_picture == old @has_picture
@@ -110,6 +113,7 @@ pub fn FrameStore.advance(edit self) {
   claim @counts.repeated == old @counts.repeated + Int(old @has_picture and not old @has_waiting)
   claim @counts.begun == old @counts.begun and @counts.dropped == old @counts.dropped
 
+  @is_repeat = not @has_waiting
   if @has_waiting {
     swap(edit @waiting, edit @showing)
     @has_waiting = false
@@ -126,6 +130,11 @@ pub fn FrameStore.line(self, row: Size) -> [u8] {
   claim result.size == @shape.line_size()
 
   @showing.picture.line(row)
+}
+
+// Returns when the picture on show began to arrive, unless it's a repeat or there isn't one.
+pub fn FrameStore.fresh_since(self) -> Size? {
+  if @has_picture and not @is_repeat { @showing.began_at } else { none }
 }
 
 fn FrameStore.is_partway(self) -> Bool { @number is not none and @rows < @shape.height }
@@ -151,4 +160,9 @@ spec fn Frame.holds(self, rows: Int, number: Int) -> Bool {
 
 spec fn Frame.is_whole(self) -> Bool {
   @origins.size > 0 and @holds(@picture.shape.height, @origins[0])
+}
+
+// Whether none of the store's frames began after this time.
+pub spec fn FrameStore.began_by(self, time: Int) -> Bool {
+  @arriving.began_at <= time and @waiting.began_at <= time and @showing.began_at <= time
 }
