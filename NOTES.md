@@ -4,7 +4,7 @@
 - **What should the sound do when the picture's delay changes?** A frame store delays each camera by
   one to two frames, so the delay jumps at a cut, a drop or a repeat. By default the sound follows
   the picture exactly, and so skips or replays up to a frame, under a short crossfade. That can be
-  heard in music, so `:steady` is offered too, which is up to half a frame out and never skips.
+  heard in music, so `:steady` is offered too, which never skips but can be half a frame out.
 - **Does a camera "contribute" if it's selected but can't be seen?** We say no. Its lamp is dark
   until its first whole frame has arrived, and while a wipe or a caption's letters hide all of it.
   The sound isn't tied to any camera, so it never lights a lamp.

@@ -37,12 +37,25 @@ pub fn rgb(red: u8, green: u8, blue: u8) -> Pixel { pixels.rgb(red, green, blue)
 // Returns a pixel's red, green and blue, from 0 to 255.
 pub fn to_rgb(pixel: Pixel) -> [u8; 3] { pixels.to_rgb(pixel) }
 
+// Reads a pixel of a line. For a whole picture, the position is `row * width + x`.
+pub fn pixel_at(line: [u8], position: Size) -> Pixel {
+  require 2 * position + 2 <= line.size
+
+  pixels.pixel_at(line, position)
+}
+
+pub fn set_pixel(edit line: [u8], position: Size, pixel: Pixel) {
+  require 2 * position + 2 <= line.size
+
+  pixels.set_pixel(edit line, position, pixel)
+}
+
 // A frame store delays a camera by one to two frames, so this leaves room for one that runs slow.
 const max_delay_frames = 3
 
 pub type LipSync =
   | tracking  // The sound has the same delay as the camera on air, and skips when that jumps.
-  | steady    // The delay is a frame and a half. That never skips, and is up to half a frame out.
+  | steady    // The delay is a frame and a half. That never skips, but can be half a frame out.
 
 // The sample rate divided by the frame rate, such as 1920 for 48 kHz at 25 frames a second.
 pub type SamplesPerFrame = Int where 0 <= it <= 0xffff_ffff
@@ -52,6 +65,13 @@ pub data Setup {
   cameras: Size,
   samples_per_frame: SamplesPerFrame,
   lip_sync: LipSync = :tracking,
+}
+
+// Returns how many of a picture's samples go with the lines above this row.
+pub fn Setup.samples_above(self, row: Size) -> Size {
+  require row <= @shape.height
+
+  row * @samples_per_frame / @shape.height
 }
 
 // A call that's refused changes nothing.
@@ -156,7 +176,9 @@ pub fn Studio.load_caption(edit self, lines: [Str]) fails CaptionError {
 
 // Returns how many samples of sound go with the next line. A picture's lines share them out as
 // evenly as they can.
-pub fn Studio.samples_in_line(self) -> Size { @samples_above(@row + 1) - @samples_above(@row) }
+pub fn Studio.samples_in_line(self) -> Size {
+  @setup.samples_above(@row + 1) - @setup.samples_above(@row)
+}
 
 // Makes the next line of the program and of the preview. It takes the sound that the microphone
 // picked up during that line, and gives the sound that goes out with it.
@@ -230,13 +252,6 @@ fn Studio.leading_camera(self) -> Size? {
   if @scene.panel().program is :camera(camera) and @is_lamp_lit(camera) { return camera }
   if @scene.panel().preview is :camera(camera) and @is_lamp_lit(camera) { return camera }
   none
-}
-
-// Returns how many of a picture's samples go with the lines above this row.
-fn Studio.samples_above(self, row: Size) -> Size {
-  require row <= @setup.shape.height
-
-  row * @setup.samples_per_frame / @setup.shape.height
 }
 
 fn Studio.source_line(self, source: Source) -> [u8] {

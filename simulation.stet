@@ -1,0 +1,120 @@
+// Runs a studio a picture at a time, with cameras whose clocks drift against its own.
+
+pub module
+
+must only panic explicitly
+
+import ./studio { Refusal, Setup, Studio }
+
+const million = 1_000_000
+
+// How fast a camera's clock runs, in parts per million. At the bottom of the range, it's stopped.
+pub type Drift = Int where -million <= it <= 0x7fff_ffff
+
+pub data CameraClock {
+  drift_ppm: Drift = 0,
+  switch_on: Size = 0,  // How many of the studio's lines go by before the camera starts.
+}
+
+// A line that a camera is about to send.
+pub data Shot {
+  camera: Size,
+  frame: Size = 0,
+  row: Size = 0,
+  began_at: Size = 0,  // When this frame's top line was shot, in the studio's lines.
+}
+
+// `phase` is how far the camera is toward its next line, in millionths.
+type Camera { clock: CameraClock, next: Shot, phase: Size = 0 } where phase < million
+
+pub type Simulation {
+  pub readonly setup: Setup,
+  cameras: List<Camera>,
+  line: List<u8>,
+  now: Size = 0,
+
+  // What the last call of `run_frame` made. A picture is its lines, from the top down.
+  pub readonly program: List<u8>,
+  pub readonly preview: List<u8>,
+  pub readonly sound: List<i16>,
+}
+  claim @line.size == @setup.shape.line_size() and @sound.size == @setup.samples_per_frame
+  claim @program.size == @setup.shape.height * @line.size and @preview.size == @program.size
+
+// Takes a clock for each of the setup's cameras.
+pub fn Simulation.new(setup: Setup, clocks: [CameraClock]) -> Simulation {
+  require clocks.size == setup.cameras
+
+  blank = List.filled(setup.shape.height * setup.shape.line_size(), u8(0))
+  Simulation {
+    setup,
+    cameras: List.filled_by(clocks.size, camera => Camera {
+      clock: clocks[camera],
+      next: Shot { camera },
+    }),
+    line: List.filled(setup.shape.line_size(), u8(0)),
+    program: blank,
+    preview: blank,
+    sound: List.filled(setup.samples_per_frame, i16(0)),
+  }
+}
+
+// Makes one picture and its sound. Whenever a camera's line falls due, `shoot` has to fill in all
+// of its pixels. This only fails if something else has been sending lines to the same studio.
+pub fn Simulation.run_frame(
+  edit self,
+  edit studio: Studio,
+  microphone: [i16],
+  shoot: fn(Shot, edit [u8]),
+) fails Refusal {
+  require studio.setup == @setup, studio.row == 0, microphone.size == @setup.samples_per_frame
+
+  for row in 0..@setup.shape.height {
+    invariant studio.setup == @setup and studio.row == row % @setup.shape.height
+
+    for edit camera in @cameras {
+      for _ in 0..camera.tick(@now) {
+        shot = camera.next_shot(@setup.shape.height, @now)
+        shoot(shot, edit @line)
+        studio.receive_line(shot.camera, shot.frame, shot.row, @line)
+      }
+    }
+
+    (start, end) = (row * @line.size, (row + 1) * @line.size)
+    (first, last) = (@setup.samples_above(row), @setup.samples_above(row + 1))
+    studio.scan_line(
+      microphone[first..last],
+      edit @program[start..end],
+      edit @preview[start..end],
+      edit @sound[first..last],
+    )
+    @now += 1
+  }
+}
+
+// Moves the camera's clock on by one of the studio's lines, and returns how many of its own are
+// due.
+fn Camera.tick(edit self, now: Size) -> Size {
+  // No time is lost to rounding, so the drift is exact however long it runs.
+  claim if now >= @clock.switch_on {
+    result * million + @phase == old @phase + million + @clock.drift_ppm
+  }
+
+  if now < @clock.switch_on { return 0 }
+  elapsed = @phase + million + @clock.drift_ppm
+  @phase = elapsed % million
+  elapsed / million
+}
+
+fn Camera.next_shot(edit self, height: Size, now: Size) -> Shot {
+  if @next.row == 0 { @next.began_at = now }
+  shot = @next
+  if @next.row + 1 < height {
+    @next.row += 1
+  } else {
+    @next.row = 0
+    @next.frame += 1
+  }
+
+  shot
+}

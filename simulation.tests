@@ -1,0 +1,107 @@
+import ./studio { Counts, LipSync, Shape, pixel_at, set_pixel }
+
+const height = 10
+const samples_per_line = 4
+const samples_per_frame = height * samples_per_line
+
+// Camera 0 is on the program.
+fn rig(clocks: [CameraClock], lip_sync: LipSync = :tracking) -> (Studio, Simulation) {
+  setup = Setup {
+    shape: Shape { width: 1, height },
+    cameras: clocks.size,
+    samples_per_frame,
+    lip_sync,
+  }
+
+  var mixer = Studio.new(setup)
+  mixer.press(:program(:camera(0)))
+  (mixer, Simulation.new(setup, clocks))
+}
+
+// The cameras and the microphone all record the time, in samples counted from 1.
+fn Simulation.film_a_clock(edit self, edit mixer: Studio) {
+  start = @now * samples_per_line + 1
+  microphone = List.filled_by(samples_per_frame, at => i16(start + at))
+  @run_frame(edit mixer, microphone, (shot, edit line) => {
+    set_pixel(edit line, 0, u16(shot.began_at * samples_per_line + 1))
+  })
+}
+
+test "a fast camera drops frames, a slow one repeats them, and a true one does neither" {
+  var (mixer, simulation) = rig([
+    CameraClock { drift_ppm: 10_000, switch_on: 5 },
+    CameraClock { drift_ppm: -10_000, switch_on: 5 },
+    CameraClock { switch_on: 5 },
+    CameraClock { drift_ppm: -million },
+  ])
+
+  for _ in 0..500 { simulation.film_a_clock(edit mixer) }
+  expect mixer.counts(0) == Counts { begun: 505, shown: 498, dropped: 5 }
+  expect mixer.counts(1) == Counts { begun: 495, shown: 493, repeated: 5 }
+  expect mixer.counts(2) == Counts { begun: 500, shown: 498 }
+  expect mixer.counts(3) == Counts {}
+}
+
+type SmallDrift = Int where -100_000 <= it <= 100_000
+type Lag = Int where 0 <= it < height
+
+test "each new picture goes out with the sound that was recorded as it was shot" (
+  drifts: [SmallDrift; 2],
+  lags: [Lag; 2],
+) {
+  var (mixer, simulation) =
+    rig(List.filled_by(2, i => CameraClock { drift_ppm: drifts[i], switch_on: lags[i] }))
+  mixer.press(:preview(:camera(1)))
+  var on_air = 0, checked = 0
+  for frame in 0..40 {
+    if frame % 7 == 6 {
+      mixer.press(:cut)
+      on_air = 1 - on_air
+    }
+
+    shown = mixer.counts(on_air).shown
+    simulation.film_a_clock(edit mixer)
+    shot_at = Int(pixel_at(simulation.program, 0))
+    expect List
+      .filled_by(height, row => Int(pixel_at(simulation.program, row)))
+      .all(time => time == shot_at)
+    if mixer.counts(on_air).shown == shown { continue }
+
+    // The first eighth of a picture may be a fade.
+    for at in samples_per_frame / 8..samples_per_frame {
+      expect simulation.sound[at] == shot_at + at
+    }
+
+    checked += 1
+  }
+
+  expect checked >= 25
+}
+
+test "steady sound never skips, and is about half a frame at most from the picture" (
+  drift: SmallDrift,
+  lag: Lag,
+) {
+  // A frame can go out as soon as its last line arrives, which is one line short of a frame after
+  // its first. A drift of up to 1% can save one more line.
+  var (mixer, simulation) = rig([CameraClock { drift_ppm: drift / 10, switch_on: lag }], :steady)
+  for frame in 0..150 {
+    simulation.film_a_clock(edit mixer)
+    heard_at = frame * samples_per_frame - samples_per_frame * 3 / 2 + 1
+    expect simulation.sound == List.filled_by(samples_per_frame, at => i16(max(heard_at + at, 0)))
+    if frame >= 3 {
+      error = Int(pixel_at(simulation.program, 0)) - heard_at
+      expect error.abs() <= samples_per_frame / 2 + 2 * samples_per_line
+    }
+  }
+}
+
+test "the youngest picture that a fast camera can give is two lines short of a frame old" {
+  var (mixer, simulation) = rig([CameraClock { drift_ppm: 6037 }]), delays = List<Int>()
+  for frame in 0..400 {
+    simulation.film_a_clock(edit mixer)
+    if frame >= 1 { delays.push(mixer.sound_delay() / samples_per_line) }
+  }
+
+  expect delays.min() == height - 2 and delays.max() == 2 * height - 2
+}
