@@ -1,0 +1,211 @@
+// Tests of the whole studio, as its users see it, against a slow model that keeps every frame.
+import random
+import ../src/caption { Caption }
+import ../src/plain { line_of, plain_blend, plain_weight }
+import ../studio { Button, CaptionMode, Counts, Effect, Setup, Shape, Source, Studio, Wipe }
+
+const shape = Shape { width: 7, height: 13 }
+const cameras = 3
+
+// Every pixel of every frame has its own color, as far as 16 bits allow.
+fn color(camera: Int, frame: Int, x: Int, y: Int) -> u16 {
+  u16.wrap((((frame * cameras + camera) * shape.height + y) * shape.width + x) * 40_503)
+}
+
+data ModelCamera {
+  sent: Int = 0,            // This counts the lines that were lost too.
+  arrived: List<Int> = [],  // The frame number of each line that wasn't.
+  whole: List<Int> = [],
+  shown: List<Int> = [],  // The frame that each picture used, from the first that had one.
+}
+
+data Desk {
+  program: Source = :black,
+  preview: Source = :black,
+  effect: Effect? = none,
+  frames: Int = 1,
+  done: Int = 0,
+  mode: CaptionMode = :off,
+  caption: Caption = Caption.new(shape),
+}
+
+data Model { cameras: List<ModelCamera>, desk: Desk = Desk {}, live: Desk = Desk {}, row: Size = 0 }
+
+fn Desk.press(edit self, button: Button) {
+  match button {
+    :program(source) => @program = source
+    :preview(source) => @preview = source
+    :cut => (@program, @preview, @effect) = (@preview, @program, none)
+    :auto(effect, frames) => if @effect is none { (@effect, @frames, @done) = (effect, frames, 0) }
+    :caption(mode) => @mode = mode
+  }
+}
+
+fn Model.begin_picture(edit self) {
+  for edit camera in @cameras {
+    if camera.whole.last() is some(frame) { camera.shown.push(frame) }
+  }
+
+  @desk.done += 1
+  if @desk.effect is not none and @desk.done == @desk.frames { @desk.press(:cut) }
+  @live = @desk
+}
+
+fn Model.source_pixel(self, source: Source, x: Int) -> u16 {
+  :camera(camera) = source else return 0
+  color(camera, @cameras[camera].shown.last() else return 0, x, @row)
+}
+
+fn Model.weight(self, x: Int, y: Int) -> Int {
+  plain_weight(@live.effect else return 0, @live.done, @live.frames, shape, x, y)
+}
+
+// In a picture of this height, the band of a one-line caption covers every row.
+fn Model.keyed(self, pixel: u16, x: Size, is_on: Bool) -> u16 {
+  if not is_on { return pixel }
+  if @live.caption.hides(x, @row) { 0xffff } else { plain_blend(pixel, 0x0008, 16) }
+}
+
+fn Model.program_line(self) -> List<u8> {
+  line_of(List.filled_by(shape.width, x => {
+    (from, to) = (@source_pixel(@live.program, x), @source_pixel(@live.preview, x))
+    @keyed(plain_blend(from, to, @weight(x, @row)), x, @live.mode == :on_air)
+  }))
+}
+
+fn Model.preview_line(self) -> List<u8> {
+  line_of(
+    List.filled_by(shape.width, x => @keyed(@source_pixel(@live.preview, x), x, @live.mode != :off))
+  )
+}
+
+fn Model.is_lit(self, camera: Size) -> Bool {
+  if @cameras[camera].shown.is_empty() { return false }
+  for y in 0..shape.height {
+    for x in 0..shape.width {
+      if @live.mode == :on_air and @live.caption.hides(x, y) { continue }
+      if @live.program == :camera(camera) and @weight(x, y) < 32 { return true }
+      if @live.preview == :camera(camera) and @weight(x, y) > 0 { return true }
+    }
+  }
+
+  false
+}
+
+// A frame is dropped if it wasn't shown and no longer can be.
+fn ModelCamera.counts(self) -> Counts {
+  (begun, shown) = (Set.of(@arrived), Set.of(@shown))
+  pending = [@whole.last(), @arrived.last()]
+  Counts {
+    begun: begun.size,
+    shown: shown.size,
+    dropped: begun.count(frame => not shown.has(frame) and not pending.has(frame)),
+    repeated: @shown.size - shown.size,
+  }
+}
+
+fn send_line(edit mixer: Studio, edit camera: ModelCamera, index: Size, is_lost: Bool) {
+  (frame, row) = (camera.sent / shape.height, camera.sent % shape.height)
+  camera.sent += 1
+  if is_lost { return }
+  line = line_of(List.filled_by(shape.width, x => color(index, frame, x, row)))
+  mixer.receive_line(index, frame, row, line)
+  camera.arrived.push(frame)
+  if camera.arrived.count(each => each == frame) == shape.height { camera.whole.push(frame) }
+}
+
+fn any_button(edit rng: random.Rng) -> Button {
+  pick = rng.below(cameras + 1)
+  source: Source = if pick < cameras { :camera(pick) } else { :black }
+  match rng.below(8) {
+    0 => :program(source)
+    1 | 2 => :preview(source)
+    3 => :cut
+    4 => :auto(:dissolve, 1 + rng.below(40))
+    5 | 6 => :auto(:wipe(Wipe.all[rng.below(Wipe.all.size)]), 1 + rng.below(12))
+    else => :caption(CaptionMode.all[rng.below(3)])
+  }
+}
+
+test "cameras, losses and buttons in any order give the model's pictures, lamps and counts" (
+  seed: u32,
+) {
+  var rng = random.new(Int(seed))
+  var mixer = Studio.new(Setup { shape, cameras, samples_per_frame: 0 })
+  var model = Model { cameras: List.filled(cameras, ModelCamera {}) }
+  var program = List.filled(2 * shape.width, u8(0)), preview = copy program, sound = List<i16>()
+  for line in 0..30 * shape.height {
+    // Camera 0 runs at half speed on average, and camera 2 at one and a half.
+    for index, edit camera in model.cameras {
+      for _ in 0..rng.below(index + 2) {
+        send_line(edit mixer, edit camera, index, rng.below(80) == 0)
+      }
+    }
+
+    if rng.below(10) == 0 {
+      button = any_button(edit rng)
+      mixer.press(button)
+      model.desk.press(button)
+    }
+
+    if line == 0 or rng.below(40) == 0 {
+      text = "{Char(u8(32 + rng.below(95)))}"
+      mixer.load_caption([text])
+      model.desk.caption.load([text])
+    }
+
+    if model.row == 0 { model.begin_picture() }
+    mixer.scan_line([], edit program, edit preview, edit sound)
+    expect program == model.program_line() and preview == model.preview_line()
+    if model.row % 6 == 0 {
+      for index, camera in model.cameras {
+        expect mixer.is_lamp_lit(index) == model.is_lit(index)
+        expect mixer.counts(index) == camera.counts()
+      }
+    }
+
+    model.row = (model.row + 1) % shape.height
+  }
+}
+
+// Returns each picture of a transition between two flat colors, with its lamps.
+fn transition_between(colors: [u16; 2], effect: Effect, text: Str) -> List<(List<u8>, [Bool; 2])> {
+  var mixer = Studio.new(Setup { shape, cameras: 2, samples_per_frame: 0 })
+  for camera, fill in colors {
+    for row in 0..shape.height { mixer.receive_line(camera, 0, row, line_of([fill; 7])) }
+  }
+
+  mixer.load_caption([text])
+  for button in [
+    Button.program(:camera(0)),
+    :preview(:camera(1)),
+    :caption(:on_air),
+    :auto(effect, 40),
+  ] {
+    mixer.press(button)
+  }
+
+  var program = List.filled(2 * shape.width, u8(0)), preview = copy program, sound = List<i16>()
+  List.filled_by(41, _ => {
+    var picture = List<u8>()
+    for _ in 0..shape.height {
+      mixer.scan_line([], edit program, edit preview, edit sound)
+      picture.extend(program)
+    }
+
+    (picture, [mixer.is_lamp_lit(0), mixer.is_lamp_lit(1)])
+  })
+}
+
+// This knows nothing of weights or wipes. It shines a light into each camera, and watches the
+// program.
+test "a lamp is lit exactly when what's in front of its camera changes the program" {
+  effect = each(Wipe.all.map(wipe => Effect.wipe(wipe)) + [Effect.dissolve])
+  text = each(" ", "I", "#", "B")
+  dark = transition_between([0, 0], effect, text)
+  for camera, colors in [[u16(0xffff), 0], [u16(0), 0xffff]] {
+    for frame, (picture, lamps) in transition_between(colors, effect, text) {
+      expect lamps[camera] == (picture != dark[frame].0)
+    }
+  }
+}
