@@ -1,0 +1,18 @@
+#!/bin/sh
+# Runs the built demo, and checks its report and the size of what it records.
+set -e
+work=$(mktemp -d)
+trap 'rm -rf "$work"' EXIT
+stet build demo/main.stet -o "$work/demo"
+cd "$work"
+./demo > report
+cat report
+
+grep -qx 'picture 60: lamps wide and bell, sound 70 ms late' report
+grep -qx 'wide: 0 dropped, 0 repeated' report
+grep -qx 'pulpit: 2 dropped, 0 repeated' report
+grep -qx 'bell: 0 dropped, 2 repeated' report
+
+header=$(head -n 1 tmp/rehearsal.y4m | wc -c)
+test "$(wc -c < tmp/rehearsal.y4m)" -eq $((header + 300 * (6 + 3 * 320 * 136)))
+test "$(wc -c < tmp/rehearsal.wav)" -eq $((44 + 2 * 12 * 48000))
