@@ -136,6 +136,12 @@ pub fn Studio.receive_line(edit self, camera: Size, frame: Int, row: Size, line:
   claim never allocates
   claim if fails { identical(self, old self) }
 
+  claim succeeds
+    == (camera < @setup.cameras
+      and row < @setup.shape.height
+      and line.size == @setup.shape.line_size()
+      and not (old @stores)[camera].has_received(frame, row))
+
   // A camera changes nothing but its own frame store.
   claim identical(self, Studio { ..old self, stores: @stores })
   claim every other, store in @stores { other == camera or identical(store, (old @stores)[other]) }
@@ -200,6 +206,19 @@ pub fn Studio.scan_line(
   }
 
   claim if old @row > 0 or @setup.lip_sync == :steady { @sound.delay == old @sound.delay }
+
+  // Each picture counts once for each camera that has one, as either a new frame or a repeat.
+  claim every camera, store in @stores {
+    store.uses_counted()
+      == (old @stores)[camera].uses_counted() + Int(old @row == 0 and store.has_picture)
+  }
+
+  // Outside a fade, what goes out is exactly what the microphone heard `sound_delay` samples ago.
+  claim if @sound.delay == old @sound.delay {
+    every at in old @sound.fade_left..sound.size {
+      sound[at] == (old @sound).heard(microphone, at - @sound_delay())
+    }
+  }
 
   if @row == 0 { @begin_picture() }
   outgoing = @source_line(@scene.panel().program)

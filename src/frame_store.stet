@@ -166,3 +166,5 @@ spec fn Frame.is_whole(self) -> Bool {
 pub spec fn FrameStore.began_by(self, time: Int) -> Bool {
   @arriving.began_at <= time and @waiting.began_at <= time and @showing.began_at <= time
 }
+
+pub spec fn FrameStore.uses_counted(self) -> Int { @counts.shown + @counts.repeated }
