@@ -16,3 +16,23 @@
 4. What I hear was recorded when the picture that I see was shot.
 5. A button never changes a picture partway down. It acts on the next whole picture.
 6. Once the studio is set up, it asks for no more memory, however long the service runs.
+
+## Other rules
+- Every camera's repeats and drops are counted, whether or not it's on air. Nothing counts as a
+  repeat before a camera's first whole frame.
+- A frame with a missing line counts as dropped when the camera's next frame begins. A frame of
+  which no line arrives isn't counted as dropped, and only shows up as a repeat.
+- A line that has already arrived is refused, so that a caller who forgets to number frames is told.
+- A camera that stops stays on its last frame, with its lamp lit if it's on air.
+- The last picture of a transition is all the incoming source, and the buses swap there. So an
+  `:auto` of one frame is a cut.
+- During a transition, `:auto` is ignored, `:cut` finishes it, and `:program` or `:preview`
+  replaces that side of it.
+- The preview shows the preview bus and the caption, and never the transition.
+- A caption that doesn't fit, or has a character that the font lacks, is refused whole. Loading
+  text while the caption is on air changes it on air.
+- Tracking sound follows the outgoing camera while its lamp is lit, and otherwise the incoming one.
+  A repeated picture or a black program leaves the delay as it was.
+- The sound's delay starts at a frame and a half, and is never more than three frames, even for a
+  picture that's older. A change of delay is crossfaded over the first eighth of a picture.
+- A picture is at most 65,535 pixels each way, and all cameras have the studio's size.

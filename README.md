@@ -1,3 +1,70 @@
 # studio
+A toy television studio, as a Stet package. It takes lines from cameras that run on their own clocks, microphone samples and button presses. It gives back the program, a preview, sound that's delayed to match, and each camera's on-air lamp.
 
-A toy television studio: a simulated picture mixer, as a Stet package. SPEC.md describes it.
+Add it with `stet add PATH church/studio`. This program wipes from a red camera to a blue one:
+
+```stet
+import church/studio { Setup, Shape, Studio, rgb, set_pixel }
+import church/studio/simulation { CameraClock, Simulation }
+
+fn main() {
+  // 48 kHz sound at 25 pictures a second. One camera is 1% fast, and the other 1% slow.
+  setup = Setup { shape: Shape { width: 160, height: 120 }, cameras: 2, samples_per_frame: 1920 }
+  clocks = [CameraClock { drift_ppm: 10_000 }, CameraClock { drift_ppm: -10_000 }]
+  colors = [rgb(200, 0, 0), rgb(0, 0, 200)]
+  var mixer = Studio.new(setup), simulation = Simulation.new(setup, clocks)
+
+  mixer.press(:program(:camera(0)))
+  mixer.press(:preview(:camera(1)))
+  mixer.load_caption(["Welcome", "Hymn 100"])
+  mixer.press(:caption(:on_air))
+
+  microphone = List.filled(1920, i16(0))
+  for picture in 0..250 {
+    if picture == 90 { mixer.press(:auto(:wipe(:iris), 25)) }
+    simulation.run_frame(edit mixer, microphone, (shot, edit line) => {
+      for x in 0..160 { set_pixel(edit line, x, colors[shot.camera]) }
+    })
+
+    // simulation.program, simulation.preview and simulation.sound are now ready.
+    if picture % 100 == 0 { Console.print("lamps: {mixer.is_lamp_lit(0)} {mixer.is_lamp_lit(1)}") }
+  }
+
+  Console.print("{mixer.counts(0).dropped} dropped, {mixer.counts(1).repeated} repeated")
+}
+```
+
+For something to watch, run `stet build demo/main.stet -o tmp/demo && tmp/demo`. It rehearses twelve seconds of a service with three cameras, and writes tmp/rehearsal.y4m (40 MB) and tmp/rehearsal.wav.
+
+## The calls
+`Simulation` is optional. With clocks of your own, call `receive_line` and `scan_line` in whatever order the lines fall due.
+
+| `Studio` call | What it does |
+|-|-|
+| `receive_line(camera, frame, row, line)` | Takes a camera's line. A frame's lines come from the top down, and share a number that differs from the last frame's. That number is how the studio tells frames apart. |
+| `scan_line(microphone, edit program, edit preview, edit sound)` | Makes the next line of each output, with `samples_in_line()` samples of mono sound. |
+| `press(button)` | `:program(source)`, `:preview(source)`, `:cut`, `:auto(effect, frames)` or `:caption(mode)`. `panel` has the result. |
+| `load_caption(lines)` | Sets the caption's text, in printable ASCII. At 160 by 120, a line holds 26 characters. |
+| `is_lamp_lit(camera)` | Says whether the camera is in the picture that the last scanned line belongs to. |
+| `counts(camera)` | Returns how many of its frames were begun, shown, dropped and repeated. |
+| `sound_delay()` | Returns how many samples late the sound is. |
+
+- A source is `:camera(n)` or `:black`. An effect is `:dissolve`, or a `:wipe` that's `:left_to_right`, `:top_to_bottom`, `:box`, `:diamond` or `:iris`. A caption is `:off`, `:cued` (on the preview) or `:on_air` (on both).
+- A pixel is RGB565, in two bytes with the low one first. Use `rgb`, `to_rgb`, `pixel_at` and `set_pixel`.
+- By default the sound takes the delay of the camera on air, so it can skip at a cut. For music, set `lip_sync: :steady` in the Setup. That never skips, but can be half a frame out.
+
+An hour of captioned transitions among four 160 by 120 cameras takes about 2 seconds on one core (bench/main.stet).
+
+## What's proved
+- A frame store only puts a frame on show if all its lines came with one frame number, and nothing that a camera sends changes the frame on show. The frames, the panel's settings and the caption that a picture uses don't change below its top line.
+- A lamp is lit exactly when its camera has a frame, and has some weight in a pixel of the program that no letter covers. That's about the weights and letters that the line pipeline is given. Drawing them is only tested.
+- Every frame that a camera begins is counted once, as shown or dropped, unless it's still arriving or waiting. Each picture counts once as shown or repeated for each camera that has a frame. One camera's lines never change another's counts.
+- Outside a fade, the sound is exactly the microphone's, `sound_delay()` samples late, and with `:steady` that delay never changes. Choosing a delay that matches the picture is only tested.
+- The four-pixel blend gives each channel the rounded, weighted mean of its own two levels.
+- `receive_line`, `scan_line`, `press` and `load_caption` never allocate, and a call that's refused changes nothing.
+
+## What's tested, or checked as it runs
+- The program, the preview, the lamps and the counts are compared with a slow model, under random clocks, lost lines and buttons. Another test lights each camera in turn, and sees whether the program changes.
+- Cameras and a microphone that record the time show that the sound is in step with the picture.
+- The wipes' shapes, the captions' layout and `Simulation` are only tested.
+- It panics if the caller passes `scan_line` or `run_frame` a buffer of the wrong size, gives a `Simulation` a studio or clocks that don't match its setup, or asks about a camera or a pixel that doesn't exist.
