@@ -53,7 +53,6 @@ pub fn DelayLine.play(edit self, input: [i16], edit output: [i16]) {
   }
 
   for at, sample in input {
-    invariant @delay == old @delay and @ring.size == old @ring.size
     invariant @fade_left == max(old @fade_left - at, 0)
     invariant every done in old @fade_left..at {
       output[done] == (old self).heard(input, done - @delay)

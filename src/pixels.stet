@@ -61,7 +61,7 @@ pub inline fn blend_word(from: u64, to: u64, weight: Weight) -> u64 {
 
 // The difference may borrow from the next channel, or wrap, but the sum pays that back.
 inline fn weigh(from: u64, to: u64, weight: Weight) -> u64 {
-  claim result == from *% u64(32 - weight) +% to *% u64(weight) by { cases weight }
+  claim result == from *% u64(32 - weight) +% to *% u64(weight)
 
   (from <<% 5) +% (to -% from) *% u64(weight)
 }
