@@ -1,4 +1,4 @@
-import ./studio { Counts, LipSync, Shape, pixel_at, set_pixel }
+import ./studio { Button, Counts, LipSync, Shape, pixel_at, set_pixel }
 
 const height = 10
 const samples_per_line = 4
@@ -104,4 +104,67 @@ test "the youngest picture that a fast camera can give is two lines short of a f
   }
 
   expect delays.min() == height - 2 and delays.max() == 2 * height - 2
+}
+
+// Gives every line of every camera its own pixels, as far as 16 bits allow.
+fn test_card(shot: Shot, edit line: [u8]) {
+  for x in 0..line.size / 2 {
+    place = (((shot.began_at * 7 + shot.frame) * 3 + shot.camera) * height + shot.row) * 3 + x
+    set_pixel(edit line, x, u16.wrap(place * 40_503))
+  }
+}
+
+// How many lines a camera has shot, once this many of the studio's have begun.
+fn lines_shot(clock: CameraClock, lines: Int) -> Int {
+  max(lines - clock.switch_on, 0) * (1_000_000 + clock.drift_ppm) / 1_000_000
+}
+
+type WideDrift = Int where -1_000_000 <= it <= 2_000_000
+
+test "a simulation gives the pictures and sound of a studio that's run by hand" (
+  drifts: [WideDrift; 2],
+  lags: [Lag; 2],
+  samples: u8,
+) {
+  setup = Setup { shape: Shape { width: 3, height }, cameras: 2, samples_per_frame: samples }
+  clocks = List.filled_by(2, i => CameraClock { drift_ppm: drifts[i], switch_on: 3 * lags[i] })
+  var mixer = Studio.new(setup), simulation = Simulation.new(setup, clocks)
+  var by_hand = Studio.new(setup), began_at = [0, 0], line = List.filled(6, u8(0))
+  buttons = [Button.program(:camera(0)), :preview(:camera(1)), :auto(:dissolve, 5), :cut]
+  for picture in 0..12 {
+    if picture % 3 == 0 {
+      mixer.press(buttons[picture / 3])
+      by_hand.press(buttons[picture / 3])
+    }
+
+    microphone = List.filled_by(samples, at => i16(1 + picture * samples + at))
+    simulation.run_frame(edit mixer, microphone, test_card)
+
+    for row in 0..height {
+      now = picture * height + row
+      for camera, clock in clocks {
+        for count in lines_shot(clock, now)..lines_shot(clock, now + 1) {
+          if count % height == 0 { began_at[camera] = now }
+          shot = Shot {
+            camera,
+            frame: count / height,
+            row: count % height,
+            began_at: began_at[camera],
+          }
+
+          test_card(shot, edit line)
+          by_hand.receive_line(camera, shot.frame, shot.row, line)
+        }
+      }
+
+      (first, last) = (row * samples / height, (row + 1) * samples / height)
+      var program = copy line, preview = copy line, sound = List.filled(last - first, i16(0))
+      by_hand.scan_line(microphone[first..last], edit program, edit preview, edit sound)
+      expect simulation.program[6 * row..6 * row + 6] == program
+      expect simulation.preview[6 * row..6 * row + 6] == preview
+      expect simulation.sound[first..last] == sound
+    }
+
+    for camera in 0..2 { expect mixer.counts(camera) == by_hand.counts(camera) }
+  }
 }
