@@ -90,6 +90,19 @@ test "bad lines and buttons are refused" {
   expect studio.scan() == Pictures { program: [red, red], preview: [green, green] }
 }
 
+test "a line that came after a gap is refused the second time too" {
+  var studio = ready_studio(1, 3)
+  for row in [0, 2] { studio.receive_line(0, 1, row, line_of([blue])) }
+
+  // The camera's next frame has the same number by mistake, and loses its top line.
+  studio.receive_line(0, 1, 1, line_of([white]))
+  expect studio.receive_line(0, 1, 2, line_of([white])) fails :line_sent_twice
+  expect studio.scan().program == [red, red, red]
+
+  studio.send(0, 2, green)
+  expect studio.counts(0) == Counts { begun: 3, shown: 1, dropped: 1 }
+}
+
 test "a wipe crosses the picture, with both lamps lit, and then swaps the buses" {
   var studio = ready_studio(3, 1)
   studio.press(:auto(:wipe(:left_to_right), 3))

@@ -28,10 +28,12 @@ pub type FrameStore {
   waiting: Frame,
   showing: Frame,
 
-  // The number of the frame that the camera last sent a line of, and how many of that frame's
-  // lines, counting from the top, have arrived without a gap.
+  // The number of the frame that the camera last sent a line of, and which of its lines have
+  // arrived. They're kept until one comes out of turn, and `rows` is how many that is.
   number: Int? = none,
+  has_arrived: List<Bool>,
   rows: Size = 0,
+  has_gap: Bool = false,
 
   has_waiting: Bool = false,
   pub readonly has_picture: Bool = false,
@@ -40,6 +42,7 @@ pub type FrameStore {
   claim @arriving.picture.shape == @shape and @waiting.picture.shape == @shape
   claim @showing.picture.shape == @shape
   claim @rows <= @shape.height and if @number is none { @rows == 0 }
+  claim @has_arrived.size == @shape.height
   claim if @number is some(number) and @rows < @shape.height { @arriving.holds(@rows, number) }
 
   // No picture has parts of two frames.
@@ -52,14 +55,20 @@ pub type FrameStore {
 pub fn FrameStore.new(shape: Shape) -> FrameStore {
   claim result.shape == shape and result.counts == Counts {} and not result.has_picture
   claim result.began_by(0)
+  claim every number: Int {
+    every row in 0..shape.height { not result.has_received(number, row) }
+  }
 
   blank = Frame { picture: Picture.new(shape) }
-  FrameStore { shape, arriving: blank, waiting: blank, showing: blank }
+  has_arrived = List.filled(shape.height, false)
+  FrameStore { shape, arriving: blank, waiting: blank, showing: blank, has_arrived }
 }
 
-// Whether this line of this frame is already in the store.
+// Whether this is the camera's latest frame, and this line of it has already arrived.
 pub fn FrameStore.has_received(self, number: Int, row: Size) -> Bool {
-  @number == number and row < @rows
+  require row < @shape.height
+
+  @number == number and @has_arrived[row]
 }
 
 // Takes one line of the camera's frame with this number, at the time `now`.
@@ -68,13 +77,21 @@ pub fn FrameStore.receive(edit self, number: Int, row: Size, line: [u8], now: Si
   claim @shape == old @shape
   claim if (old self).began_by(now) { @began_by(now) }
 
+  // The store knows just which lines of the latest frame it has had, even after a gap.
+  claim every frame: Int {
+    every line_row in 0..@shape.height {
+      @has_received(frame, line_row)
+        == (frame == number and (line_row == row or (old self).has_received(frame, line_row)))
+    }
+  }
+
   // The camera can't disturb the picture on show.
   claim identical(@showing, old @showing) and @has_picture == old @has_picture
   claim @counts.shown == old @counts.shown and @counts.repeated == old @counts.repeated
 
   // A frame is begun when its number changes, and is only dropped when a later one replaces it.
   spec is_new = old @number != number
-  spec is_next = row == if is_new { 0 } else { old @rows }
+  spec is_next = if is_new { row == 0 } else { row == old @rows and not old @has_gap }
   spec is_finished = is_next and row == (old @shape).height - 1
   claim @counts.begun == old @counts.begun + Int(is_new)
   claim @counts.dropped
@@ -87,13 +104,18 @@ pub fn FrameStore.receive(edit self, number: Int, row: Size, line: [u8], now: Si
     if @is_partway() { @counts.dropped += 1 }
     @counts.begun += 1
     @number = number
+    @has_arrived.fill(false)
     @rows = 0
+    @has_gap = false
     @arriving.begin(now)
   }
 
+  @has_arrived[row] = true
+
   // A line has been lost. The buffer still has an older frame's line in its place, so this frame
   // can't be finished, and is counted as dropped when the next one begins.
-  if row != @rows { return }
+  if row != @rows { @has_gap = true }
+  if @has_gap { return }
 
   @arriving.add_line(number, row, line)
   @rows += 1
@@ -112,6 +134,8 @@ pub fn FrameStore.advance(edit self) {
   claim @counts.shown == old @counts.shown + Int(old @has_waiting)
   claim @counts.repeated == old @counts.repeated + Int(old @has_picture and not old @has_waiting)
   claim @counts.begun == old @counts.begun and @counts.dropped == old @counts.dropped
+  claim @number == old @number and @has_arrived == old @has_arrived
+  claim @rows == old @rows and @has_gap == old @has_gap
 
   @is_repeat = not @has_waiting
   if @has_waiting {
