@@ -9,7 +9,7 @@ must only panic explicitly
 
 import ./src/caption { Caption }
 import ./src/delay_line { DelayLine }
-import ./src/frame_store { FrameStore }
+import ./src/frame_store { FrameStore, SentLine }
 import ./src/panel
 import ./src/picture
 import ./src/pixels
@@ -141,6 +141,11 @@ pub fn Studio.receive_line(edit self, camera: Size, frame: Int, row: Size, line:
       and row < @setup.shape.height
       and line.size == @setup.shape.line_size()
       and not (old @stores)[camera].has_received(frame, row))
+
+  claim if succeeds {
+    @stores[camera].sent
+      == (old @stores)[camera].sent + [SentLine { number: frame, row, bytes: line, time: @now }]
+  }
 
   // A camera changes nothing but its own frame store.
   claim identical(self, Studio { ..old self, stores: @stores })

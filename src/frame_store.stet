@@ -13,12 +13,16 @@ pub data Counts {
   repeated: Size = 0,  // Pictures for which the mixer had to use the last frame again.
 }
 
+// A line as the camera sent it, with its frame's number and the time that it arrived.
+pub spec data SentLine { number: Int, row: Int, bytes: [u8], time: Int }
+
+// A place in the list of all the lines that a camera has sent.
+spec data Place { index: Int }
+
 type Frame {
   picture: Picture,
   began_at: Size = 0,
-
-  // The number of the camera frame that each line came from, for the lines written so far.
-  origins: ProofOnly<List<Int>> = proof_only([]),
+  top_line: ProofOnly<Place> = proof_only(Place { index: 0 }),
 }
 
 pub type FrameStore {
@@ -38,23 +42,32 @@ pub type FrameStore {
   has_waiting: Bool = false,
   pub readonly has_picture: Bool = false,
   is_repeat: Bool = false,
+
+  // Every line that the camera has sent, for the claims to compare the buffers with.
+  pub readonly sent: ProofOnly<List<SentLine>> = proof_only([]),
 }
   claim @arriving.picture.shape == @shape and @waiting.picture.shape == @shape
   claim @showing.picture.shape == @shape
   claim @rows <= @shape.height and if @number is none { @rows == 0 }
   claim @has_arrived.size == @shape.height
-  claim if @number is some(number) and @rows < @shape.height { @arriving.holds(@rows, number) }
+  claim if @number is some(number) and @rows < @shape.height and not @has_gap {
+    @rows > 0
+      and @arriving.top_line.index + @rows == @sent.size
+      and @arriving.holds(@sent, @rows)
+      and @sent[@arriving.top_line.index].number == number
+  }
 
   // No picture has parts of two frames.
-  claim if @has_waiting { @waiting.is_whole() }
-  claim if @has_picture { @showing.is_whole() }
+  claim if @has_waiting { @waiting.holds(@sent, @shape.height) }
+  claim if @has_picture { @showing.holds(@sent, @shape.height) }
+  claim if not @has_picture { @showing.picture.is_black() }
 
   // Every frame is accounted for, once.
   claim @counts.begun == @counts.shown + @counts.dropped + Int(@has_waiting) + Int(@is_partway())
 
 pub fn FrameStore.new(shape: Shape) -> FrameStore {
   claim result.shape == shape and result.counts == Counts {} and not result.has_picture
-  claim result.began_by(0)
+  claim result.began_by(0) and result.sent.size == 0 and not result.has_waiting
   claim every number: Int {
     every row in 0..shape.height { not result.has_received(number, row) }
   }
@@ -76,6 +89,7 @@ pub fn FrameStore.receive(edit self, number: Int, row: Size, line: [u8], now: Si
   require row < @shape.height, line.size == @shape.line_size()
   claim @shape == old @shape
   claim if (old self).began_by(now) { @began_by(now) }
+  claim @sent == old @sent + [SentLine { number, row, bytes: line, time: now }]
 
   // The store knows just which lines of the latest frame it has had, even after a gap.
   claim every frame: Int {
@@ -100,6 +114,13 @@ pub fn FrameStore.receive(edit self, number: Int, row: Size, line: [u8], now: Si
       + Int(is_finished and old @has_waiting)
   claim @has_waiting == (old @has_waiting or is_finished)
 
+  // The frame that waits for the mixer is the last one that was finished.
+  claim if is_finished {
+    @waiting.top_line.index == @sent.size - @shape.height
+  } else {
+    identical(@waiting, old @waiting)
+  }
+
   if @number != number {
     if @is_partway() { @counts.dropped += 1 }
     @counts.begun += 1
@@ -107,9 +128,11 @@ pub fn FrameStore.receive(edit self, number: Int, row: Size, line: [u8], now: Si
     @has_arrived.fill(false)
     @rows = 0
     @has_gap = false
-    @arriving.begin(now)
+    @arriving.began_at = now
+    @arriving.top_line = proof_only(Place { index: @sent.size })
   }
 
+  @sent = proof_only(@sent + [SentLine { number, row, bytes: line, time: now }])
   @has_arrived[row] = true
 
   // A line has been lost. The buffer still has an older frame's line in its place, so this frame
@@ -117,7 +140,7 @@ pub fn FrameStore.receive(edit self, number: Int, row: Size, line: [u8], now: Si
   if row != @rows { @has_gap = true }
   if @has_gap { return }
 
-  @arriving.add_line(number, row, line)
+  @arriving.picture.set_line(row, line)
   @rows += 1
   if @rows == @shape.height {
     if @has_waiting { @counts.dropped += 1 }
@@ -135,7 +158,7 @@ pub fn FrameStore.advance(edit self) {
   claim @counts.repeated == old @counts.repeated + Int(old @has_picture and not old @has_waiting)
   claim @counts.begun == old @counts.begun and @counts.dropped == old @counts.dropped
   claim @number == old @number and @has_arrived == old @has_arrived
-  claim @rows == old @rows and @has_gap == old @has_gap
+  claim @rows == old @rows and @has_gap == old @has_gap and @sent == old @sent
 
   @is_repeat = not @has_waiting
   if @has_waiting {
@@ -152,6 +175,11 @@ pub fn FrameStore.advance(edit self) {
 pub fn FrameStore.line(self, row: Size) -> [u8] {
   require row < @shape.height
   claim result.size == @shape.line_size()
+  claim if @has_picture {
+    is_one_frame(@frame_on_show(), @shape) and result == @frame_on_show()[row].bytes
+  } else {
+    every byte in result { byte == 0 }
+  }
 
   @showing.picture.line(row)
 }
@@ -163,27 +191,31 @@ pub fn FrameStore.fresh_since(self) -> Size? {
 
 fn FrameStore.is_partway(self) -> Bool { @number is not none and @rows < @shape.height }
 
-fn Frame.begin(edit self, now: Size) {
-  @began_at = now
-  @origins = proof_only([])
+// The lines that the picture on show was made from, which the camera sent one after another.
+pub spec fn FrameStore.frame_on_show(self) -> [SentLine] {
+  if not @has_picture { return [] }
+  @sent[@showing.top_line.index..@showing.top_line.index + @shape.height]
 }
 
-// This is the only code that writes a frame's pixels, so `origins` is true to them.
-fn Frame.add_line(edit self, number: Int, row: Size, line: [u8]) {
-  require row < @picture.shape.height, line.size == @picture.shape.line_size()
-  proved require row == @origins.size
-
-  @picture.set_line(row, line)
-  @origins = proof_only(@origins + [number])
+// Whether these are all the lines of one frame, from the top down.
+pub spec fn is_one_frame(lines: [SentLine], shape: Shape) -> Bool {
+  lines.size == shape.height
+    and every row, line in lines { line.row == row and line.number == lines[0].number }
 }
 
-// Whether just the top `rows` lines have been written, and all are from this camera frame.
-spec fn Frame.holds(self, rows: Int, number: Int) -> Bool {
-  @origins.size == rows and every origin in @origins { origin == number }
-}
-
-spec fn Frame.is_whole(self) -> Bool {
-  @origins.size > 0 and @holds(@picture.shape.height, @origins[0])
+// Whether the top `rows` lines of the buffer are, byte for byte, the top of one frame that was
+// sent.
+spec fn Frame.holds(self, sent: [SentLine], rows: Int) -> Bool {
+  top = @top_line.index
+  0 <= top
+    and 1 <= rows <= @picture.shape.height
+    and top + rows <= sent.size
+    and sent[top].time == @began_at
+    and every row in 0..rows {
+      sent[top + row].number == sent[top].number
+        and sent[top + row].row == row
+        and sent[top + row].bytes == @picture.line(row)
+    }
 }
 
 // Whether none of the store's frames began after this time.

@@ -14,7 +14,7 @@ pub type Picture { pub readonly shape: Shape, pub readonly bytes: List<u8> }
 
 // Returns a black picture.
 pub fn Picture.new(shape: Shape) -> Picture {
-  claim result.shape == shape
+  claim result.shape == shape and result.is_black()
 
   Picture { shape, bytes: List.filled(2 * shape.width * shape.height, u8(0)) }
 }
@@ -49,4 +49,8 @@ pub fn Picture.fill_square(edit self, left: Size, top: Size, side: Side, color: 
   for y in top..top + side {
     for x in left..left + side { pixels.set_pixel(edit @bytes, y * @shape.width + x, color) }
   }
+}
+
+pub spec fn Picture.is_black(self) -> Bool {
+  every byte in @bytes { byte == 0 }
 }
