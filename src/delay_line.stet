@@ -9,8 +9,8 @@ pub type DelayLine {
   pub readonly delay: Size,
 
   // A jump to a new delay would click, so the sound fades across from the old one.
-  old_delay: Size,
-  fade_size: FadeSize,
+  pub readonly old_delay: Size,
+  pub readonly fade_size: FadeSize,
   pub readonly fade_left: FadeSize = 0,
 }
   where newest < ring.size
@@ -22,6 +22,7 @@ pub type DelayLine {
 pub fn DelayLine.new(delay: Size, max_delay: Size, fade_size: FadeSize) -> DelayLine {
   require delay <= max_delay < 1 << 40
   claim result.max_delay() == max_delay and result.delay == delay and result.fade_left == 0
+  claim result.fade_size == fade_size and every age in 0..=max_delay { result.past(age) == 0 }
 
   DelayLine { ring: List.filled(max_delay + 1, i16(0)), delay, old_delay: delay, fade_size }
 }
@@ -31,6 +32,14 @@ pub fn DelayLine.max_delay(self) -> Size { @ring.size - 1 }
 pub fn DelayLine.set_delay(edit self, delay: Size) {
   require delay <= @max_delay()
   claim @delay == delay and @ring == old @ring and @newest == old @newest
+  claim @fade_size == old @fade_size
+
+  // A whole fade starts, from the delay that was in use, exactly when the delay changes.
+  claim if delay == old @delay {
+    identical(self, old self)
+  } else {
+    @old_delay == old @delay and @fade_left == @fade_size
+  }
 
   if delay == @delay { return }
   (@old_delay, @delay) = (@delay, delay)
@@ -40,11 +49,23 @@ pub fn DelayLine.set_delay(edit self, delay: Size) {
 pub fn DelayLine.play(edit self, input: [i16], edit output: [i16]) {
   require output.size == input.size
   claim @delay == old @delay and @max_delay() == (old self).max_delay()
+  claim @old_delay == old @old_delay and @fade_size == old @fade_size
   claim @fade_left == max(old @fade_left - input.size, 0)
 
   // Once a fade is over, each sample comes out unchanged, exactly `delay` samples after it went in.
   claim every at in old @fade_left..input.size {
     output[at] == (old self).heard(input, at - @delay)
+  }
+
+  // Until then, it's a mix of the two delays, which moves a step toward the new one each time.
+  claim every at in 0..min(old @fade_left, input.size) {
+    is_faded(
+      output[at],
+      to: (old self).heard(input, at - @delay),
+      from: (old self).heard(input, at - @old_delay),
+      left: old @fade_left - at,
+      size: @fade_size,
+    )
   }
 
   // The line remembers what it was given, so that also holds from one call to the next.
@@ -56,6 +77,16 @@ pub fn DelayLine.play(edit self, input: [i16], edit output: [i16]) {
     invariant @fade_left == max(old @fade_left - at, 0)
     invariant every done in old @fade_left..at {
       output[done] == (old self).heard(input, done - @delay)
+    }
+
+    invariant every done in 0..min(old @fade_left, at) {
+      is_faded(
+        output[done],
+        to: (old self).heard(input, done - @delay),
+        from: (old self).heard(input, done - @old_delay),
+        left: old @fade_left - done,
+        size: @fade_size,
+      )
     }
 
     invariant every age in 0..@ring.size { @past(age) == (old self).heard(input, at - 1 - age) }
@@ -78,11 +109,20 @@ inline fn DelayLine.tap(self, age: Size) -> i16 {
 
 fn crossfade(to: i16, from: i16, left: FadeSize, size: FadeSize) -> i16 {
   require left <= size
+  claim is_faded(result, to, from, left, size)
 
   // A fade is never louder than both of the sounds that it joins.
   claim min(from, to) <= result <= max(from, to)
 
   i16(Int(to) + (Int(from) - Int(to)) * left / (size + 1))
+}
+
+// Whether a sample is the mix of two others, to within rounding, with `left` of a fade's `size`
+// samples still to go.
+pub spec fn is_faded(sample: Int, to: Int, from: Int, left: Int, size: Int) -> Bool {
+  opaque
+  steps = size + 1
+  (sample * steps - (from * left + to * (steps - left))).abs() < steps
 }
 
 // The sample that went in this many before the last one.

@@ -24,6 +24,24 @@ test "a new delay is faded in" {
   expect line.played([400, 400, 400, 400, 1, 2, 3, 4, 5]) == [300, 200, 100, 0, 0, 0, 400, 400, 400]
 }
 
+test "a second change fades from the delay that the first one chose" {
+  var line = DelayLine.new(0, 8, 3)
+  line.set_delay(4)
+  expect line.played([0, 0, 0, 0, 400, 400, 400, 400]) == List.filled(8, i16(0))
+
+  line.set_delay(8)
+  expect line.played([800, 800, 800, 800]) == [300, 200, 100, 0]
+}
+
+test "asking for the same delay doesn't start a fade, or start one again" {
+  var line = DelayLine.new(0, 8, 3)
+  line.set_delay(8)
+  for expected in [i16(300), 200, 100, 0, 0, 0] {
+    expect line.played([400]) == [expected]
+    line.set_delay(8)
+  }
+}
+
 test "a fade between the loudest samples doesn't overflow" {
   var line = DelayLine.new(0, 1, 1)
   _ = line.played([-32_768])
