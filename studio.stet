@@ -8,7 +8,7 @@ pub module
 must only panic explicitly
 
 import ./src/caption { Caption }
-import ./src/delay_line { DelayLine }
+import ./src/delay_line { DelayLine, is_faded }
 import ./src/frame_store { FrameStore, SentLine }
 import ./src/panel
 import ./src/picture
@@ -114,9 +114,17 @@ pub type Studio {
   claim @panel.fits(@setup.cameras) and @scene.panel().fits(@setup.cameras)
   claim @scene.shape() == @setup.shape and @next_caption.letters.shape == @setup.shape
 
+  // A fade takes the first eighth of a picture, so it's always over before the next one starts.
+  claim @sound.fade_size == @setup.samples_per_frame / 8
+  claim @sound.fade_left <= max(@sound.fade_size - @setup.samples_above(@row), 0)
+
 // Returns a studio with black on the program and the preview.
 pub fn Studio.new(setup: Setup) -> Studio {
-  claim result.setup == setup
+  claim result.setup == setup and result.row == 0
+
+  // The sound starts with a frame and a half of silence.
+  claim result.sound_delay() == setup.samples_per_frame * 3 / 2 and result.sound.fade_left == 0
+  claim every age in 0..=result.sound.max_delay() { result.sound.past(age) == 0 }
 
   frame = setup.samples_per_frame
   Studio {
@@ -218,12 +226,9 @@ pub fn Studio.scan_line(
       == (old @stores)[camera].uses_counted() + Int(old @row == 0 and store.has_picture)
   }
 
-  // Outside a fade, what goes out is exactly what the microphone heard `sound_delay` samples ago.
-  claim if @sound.delay == old @sound.delay {
-    every at in old @sound.fade_left..sound.size {
-      sound[at] == (old @sound).heard(microphone, at - @sound_delay())
-    }
-  }
+  // What goes out is what the microphone heard `sound_delay` samples ago, faded if that changes.
+  claim is_played(microphone, sound, before: old @sound, after: @sound)
+  claim if @row == 0 { @sound.fade_left == 0 }
 
   if @row == 0 { @begin_picture() }
   outgoing = @source_line(@scene.panel().program)
@@ -253,6 +258,8 @@ pub fn Studio.counts(self, camera: Size) -> Counts {
 }
 
 fn Studio.begin_picture(edit self) {
+  proved require @row == 0
+
   for edit store in @stores { store.advance() }
   @panel.advance()
   @scene.begin(@panel, edit @next_caption, @has_new_caption)
@@ -262,6 +269,9 @@ fn Studio.begin_picture(edit self) {
 
 // A repeated picture leaves the delay alone, or a stalled camera would make the sound stutter.
 fn Studio.match_sound_to_picture(edit self) {
+  proved require @row == 0
+  claim identical(self, Studio { ..old self, sound: @sound }) and @sound.is_retimed(old @sound)
+
   camera = @leading_camera() else return
   began_at = @stores[camera].fresh_since() else return
   height = @setup.shape.height
@@ -286,4 +296,28 @@ fn Studio.source_line(self, source: Source) -> [u8] {
     :black => @black_line
     :camera(camera) => @stores[camera].line(@row)
   }
+}
+
+// The rule for one line's sound, given the delay line as it was before and after.
+spec fn is_played(microphone: [i16], sound: [i16], before: DelayLine, after: DelayLine) -> Bool {
+  // A fade starts exactly when the delay changes, and is from the delay that was in use.
+  is_new = after.delay != before.delay
+  fade_left = if is_new { before.fade_size } else { before.fade_left }
+  after.old_delay == (if is_new { before.delay } else { before.old_delay })
+    and after.fade_left == max(fade_left - sound.size, 0)
+    and every at in 0..min(fade_left, sound.size) {
+      is_faded(
+        sound[at],
+        to: before.heard(microphone, at - after.delay),
+        from: before.heard(microphone, at - after.old_delay),
+        left: fade_left - at,
+        size: before.fade_size,
+      )
+    }
+    and every at in fade_left..sound.size {
+      sound[at] == before.heard(microphone, at - after.delay)
+    }
+    and every age in 0..=before.max_delay() {
+      after.past(age) == before.heard(microphone, microphone.size - 1 - age)
+    }
 }

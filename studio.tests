@@ -239,3 +239,18 @@ test "a stalled camera leaves the delay alone, and a very late frame gets the lo
   _ = studio.scan()
   expect studio.sound_delay() == 60
 }
+
+test "the sound fades across a cut, over an eighth of a picture" {
+  var studio =
+    Studio.new(Setup { shape: Shape { width: 1, height: 1 }, cameras: 1, samples_per_frame: 32 })
+  var program = [u8(0); 2], preview = copy program, sound = [i16(0); 32]
+  for _ in 0..2 {
+    studio.scan_line([i16(1000); 32], edit program, edit preview, edit sound)
+  }
+
+  // This frame has no delay, so the sound jumps from the loud past to the quiet present.
+  studio.send(0, 0, red)
+  studio.press(:program(:camera(0)))
+  studio.scan_line([i16(0); 32], edit program, edit preview, edit sound)
+  expect sound[..6] == [800, 600, 400, 200, 0, 0]
+}

@@ -31,15 +31,7 @@ pub fn DelayLine.max_delay(self) -> Size { @ring.size - 1 }
 
 pub fn DelayLine.set_delay(edit self, delay: Size) {
   require delay <= @max_delay()
-  claim @delay == delay and @ring == old @ring and @newest == old @newest
-  claim @fade_size == old @fade_size
-
-  // A whole fade starts, from the delay that was in use, exactly when the delay changes.
-  claim if delay == old @delay {
-    identical(self, old self)
-  } else {
-    @old_delay == old @delay and @fade_left == @fade_size
-  }
+  claim @delay == delay and @is_retimed(old self)
 
   if delay == @delay { return }
   (@old_delay, @delay) = (@delay, delay)
@@ -115,6 +107,17 @@ fn crossfade(to: i16, from: i16, left: FadeSize, size: FadeSize) -> i16 {
   claim min(from, to) <= result <= max(from, to)
 
   i16(Int(to) + (Int(from) - Int(to)) * left / (size + 1))
+}
+
+// Whether at most the delay has been changed. A whole fade starts, from the delay that was in use,
+// exactly when it has.
+pub spec fn DelayLine.is_retimed(self, before: DelayLine) -> Bool {
+  if @delay == before.delay { return identical(self, before) }
+  @old_delay == before.delay
+    and @fade_left == before.fade_size
+    and @fade_size == before.fade_size
+    and @ring == before.ring
+    and @newest == before.newest
 }
 
 // Whether a sample is the mix of two others, to within rounding, with `left` of a fade's `size`
