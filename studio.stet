@@ -108,6 +108,7 @@ pub type Studio {
   pub readonly row: Size = 0,
 }
   claim @row < @setup.shape.height and @stores.size == @setup.cameras
+  claim @row == @now % @setup.shape.height
   claim @black_line.size == @setup.shape.line_size()
   claim every store in @stores { store.shape == @setup.shape and store.began_by(@now) }
   claim @sound.max_delay() == max_delay_frames * @setup.samples_per_frame
@@ -196,6 +197,10 @@ pub fn Studio.load_caption(edit self, lines: [Str]) fails CaptionError {
 // Returns how many samples of sound go with the next line. A picture's lines share them out as
 // evenly as they can.
 pub fn Studio.samples_in_line(self) -> Size {
+  claim result == @setup.sample_at(@now + 1) - @setup.sample_at(@now)
+
+  proof pictures_have_equal_samples(@setup, @now / @setup.shape.height, @row)
+  proof pictures_have_equal_samples(@setup, @now / @setup.shape.height, @row + 1)
   @setup.samples_above(@row + 1) - @setup.samples_above(@row)
 }
 
@@ -212,6 +217,7 @@ pub fn Studio.scan_line(
   require program.size == @setup.shape.line_size(), preview.size == program.size
   claim never allocates
   claim @setup == old @setup and @row == (old @row + 1) % @setup.shape.height
+  claim @now == old @now + 1
 
   // Below the top line, the cameras' frames and the panel's settings stay as they are.
   claim if old @row > 0 {
@@ -219,6 +225,16 @@ pub fn Studio.scan_line(
   }
 
   claim if old @row > 0 or @setup.lip_sync == :steady { @sound.delay == old @sound.delay }
+
+  // A new picture goes out with the sound that came in with its top line.
+  claim if old @row == 0 and @setup.lip_sync == :tracking {
+    if @followed_camera() is some(camera)
+        and @counts(camera).shown > (old self).counts(camera).shown {
+      @is_in_step(old @now, @stores[camera].frame_on_show()[0].time)
+    } else {
+      @sound.delay == old @sound.delay
+    }
+  }
 
   // Each picture counts once for each camera that has one, as either a new frame or a repeat.
   claim every camera, store in @stores {
@@ -259,6 +275,8 @@ pub fn Studio.counts(self, camera: Size) -> Counts {
 
 fn Studio.begin_picture(edit self) {
   proved require @row == 0
+  claim @setup == old @setup and @now == old @now and @row == 0 and @sound.is_retimed(old @sound)
+  claim if @setup.lip_sync == :steady { @sound.delay == old @sound.delay }
 
   for edit store in @stores { store.advance() }
   @panel.advance()
@@ -271,17 +289,24 @@ fn Studio.begin_picture(edit self) {
 fn Studio.match_sound_to_picture(edit self) {
   proved require @row == 0
   claim identical(self, Studio { ..old self, sound: @sound }) and @sound.is_retimed(old @sound)
+  claim if @followed_camera() is some(camera) and @stores[camera].fresh_since() is some(shot_at) {
+    @is_in_step(@now, shot_at)
+  } else {
+    @sound.delay == old @sound.delay
+  }
 
   camera = @leading_camera() else return
   began_at = @stores[camera].fresh_since() else return
   height = @setup.shape.height
   age = min(@now - began_at, max_delay_frames * height)
+  proof age_in_samples(@setup, @now, began_at)
   @sound.set_delay((age * @setup.samples_per_frame).ceil_div(height))
 }
 
 // Returns the camera that the sound keeps step with. While two are on air, it's the outgoing one.
 fn Studio.leading_camera(self) -> Size? {
   claim if result is some(camera) { camera < @setup.cameras and @is_lamp_lit(camera) }
+  claim result == @followed_camera()
 
   if @scene.panel().program is :camera(camera) and @is_lamp_lit(camera) { return camera }
   if @scene.panel().preview is :camera(camera) and @is_lamp_lit(camera) { return camera }
@@ -295,6 +320,30 @@ fn Studio.source_line(self, source: Source) -> [u8] {
   match source {
     :black => @black_line
     :camera(camera) => @stores[camera].line(@row)
+  }
+}
+
+// The number of the microphone's first sample in this line, counting both from the studio's start.
+spec fn Setup.sample_at(self, line: Int) -> Int { line * @samples_per_frame / @shape.height }
+
+// Whether the delay takes the sound of the line `now` back to the line `shot_at`, or as near as
+// three frames allow.
+spec fn Studio.is_in_step(self, now: Int, shot_at: Int) -> Bool {
+  @sound.delay
+    == min(@setup.sample_at(now) - @setup.sample_at(shot_at), 3 * @setup.samples_per_frame)
+}
+
+// The first of the outgoing and the incoming source that's a camera with a lit lamp.
+spec fn Studio.followed_camera(self) -> Size? {
+  @lit_camera(@scene.panel().program) else @lit_camera(@scene.panel().preview)
+}
+
+spec fn Studio.lit_camera(self, source: Source) -> Size? {
+  :camera(camera) = source else return none
+  if camera < @stores.size and @stores[camera].has_picture and @scene.has_pixel_from(source) {
+    camera
+  } else {
+    none
   }
 }
 
@@ -320,4 +369,26 @@ spec fn is_played(microphone: [i16], sound: [i16], before: DelayLine, after: Del
     and every age in 0..=before.max_delay() {
       after.past(age) == before.heard(microphone, microphone.size - 1 - age)
     }
+}
+
+proof fn pictures_have_equal_samples(setup: Setup, pictures: Int, lines: Int) {
+  require pictures >= 0, lines >= 0
+  claim setup.sample_at(pictures * setup.shape.height + lines)
+    == pictures * setup.samples_per_frame + setup.sample_at(lines)
+}
+
+// A line's first sample is rounded down, so its distance from the top of a picture is rounded up.
+proof fn age_in_samples(setup: Setup, now: Int, shot_at: Int) {
+  spec height = setup.shape.height
+  spec frame = setup.samples_per_frame
+
+  require 0 <= shot_at <= now, now % height == 0
+
+  claim (min(now - shot_at, 3 * height) * frame).ceil_div(height)
+    == min(setup.sample_at(now) - setup.sample_at(shot_at), 3 * frame)
+
+  pictures_have_equal_samples(setup, now / height, 0)
+  prove ((now - shot_at) * frame).ceil_div(height)
+    == now / height * frame - setup.sample_at(shot_at)
+  prove (3 * height * frame).ceil_div(height) == 3 * frame
 }

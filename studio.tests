@@ -227,6 +227,31 @@ test "the sound follows a camera that fades up from black" {
   expect studio.sound_delay() == 10
 }
 
+test "the sound follows the incoming camera if the outgoing one has a dark lamp" {
+  var studio = ready_studio(2, 4)
+  studio.press(:program(:camera(2)))
+  _ = studio.scan_rows(3)
+  studio.send(1, 1, green)
+  studio.press(:auto(:dissolve, 2))
+  _ = studio.scan_rows(2)
+  expect studio.lamps() == [false, true, false] and studio.sound_delay() == 10
+}
+
+test "the delay reaches back to the shot's first sample, when lines have uneven shares" {
+  var studio =
+    Studio.new(Setup { shape: Shape { width: 1, height: 4 }, cameras: 1, samples_per_frame: 10 })
+  studio.press(:program(:camera(0)))
+
+  // The lines have 2, 3, 2 and 3 samples.
+  (row, delay) = each((0, 10), (1, 8), (2, 5), (3, 3))
+  _ = studio.scan_rows(4 + row)
+  studio.receive_line(0, 0, 0, [0, 0])
+  _ = studio.scan_rows(4 - row)
+  for lower in 1..4 { studio.receive_line(0, 0, lower, [0, 0]) }
+  _ = studio.scan_rows(1)
+  expect studio.sound_delay() == delay
+}
+
 test "a stalled camera leaves the delay alone, and a very late frame gets the longest" {
   var studio = ready_studio(1, 2)
   studio.receive_line(0, 1, 0, [0, 0])

@@ -154,6 +154,7 @@ pub fn FrameStore.advance(edit self) {
   claim @shape == old @shape and not @has_waiting
   claim @has_picture == (old @has_picture or old @has_waiting)
   claim identical(@showing, if old @has_waiting { old @waiting } else { old @showing })
+  claim (@fresh_since() is not none) == old @has_waiting
   claim @counts.shown == old @counts.shown + Int(old @has_waiting)
   claim @counts.repeated == old @counts.repeated + Int(old @has_picture and not old @has_waiting)
   claim @counts.begun == old @counts.begun and @counts.dropped == old @counts.dropped
@@ -186,6 +187,8 @@ pub fn FrameStore.line(self, row: Size) -> [u8] {
 
 // Returns when the picture on show began to arrive, unless it's a repeat or there isn't one.
 pub fn FrameStore.fresh_since(self) -> Size? {
+  claim if result is some(time) { @has_picture and time == @frame_on_show()[0].time }
+
   if @has_picture and not @is_repeat { @showing.began_at } else { none }
 }
 
