@@ -2,7 +2,9 @@
 import random
 import ../src/caption { Caption }
 import ../src/plain { line_of, plain_blend, plain_weight }
-import ../studio { Button, CaptionMode, Counts, Effect, Setup, Shape, Source, Studio, Wipe }
+import ../studio {
+  Button, CaptionMode, Counts, Effect, LipSync, Setup, Shape, Source, Studio, Wipe,
+}
 
 const shape = Shape { width: 7, height: 13 }
 const cameras = 3
@@ -16,6 +18,7 @@ data ModelCamera {
   sent: Int = 0,            // This counts the lines that were lost too.
   arrived: List<Int> = [],  // The frame number of each line that wasn't.
   whole: List<Int> = [],
+  first_sample: Map<Int, Int> = Map(),  // How much sound had been recorded as each frame began.
   shown: List<Int> = [],  // The frame that each picture used, from the first that had one.
 }
 
@@ -29,7 +32,15 @@ data Desk {
   caption: Caption = Caption.new(shape),
 }
 
-data Model { cameras: List<ModelCamera>, desk: Desk = Desk {}, live: Desk = Desk {}, row: Size = 0 }
+data Model {
+  setup: Setup,
+  cameras: List<ModelCamera>,
+  desk: Desk = Desk {},
+  live: Desk = Desk {},
+  row: Size = 0,
+  tape: List<i16> = [],  // All that the microphone has heard.
+  delays: List<Int>,     // The first delay, and then each picture's.
+}
 
 fn Desk.press(edit self, button: Button) {
   match button {
@@ -49,6 +60,36 @@ fn Model.begin_picture(edit self) {
   @desk.done += 1
   if @desk.effect is not none and @desk.done == @desk.frames { @desk.press(:cut) }
   @live = @desk
+  @delays.push(@picture_delay() else @delays[@delays.size - 1])
+}
+
+// Returns the age in samples of the picture that the sound has to follow, if there is one.
+fn Model.picture_delay(self) -> Int? {
+  if @setup.lip_sync == :steady { return none }
+  for source in [@live.program, @live.preview] {
+    if source is :camera(camera) and @is_lit(camera) {
+      shown = @cameras[camera].shown
+      frame = try shown.last()
+      if shown.count(each => each == frame) > 1 { return none }
+      return min(
+        @tape.size - try @cameras[camera].first_sample.get(frame),
+        3 * @setup.samples_per_frame,
+      )
+    }
+  }
+
+  none
+}
+
+fn Model.sound(edit self, microphone: [i16]) -> List<i16> {
+  (from_delay, to_delay) = (@delays[@delays.size - 2], @delays[@delays.size - 1])
+  fade = @setup.samples_per_frame / 8
+  microphone.map(sample => {
+    now = @tape.size
+    @tape.push(sample)
+    (from, to) = (Int(@tape.get(now - from_delay) else 0), Int(@tape.get(now - to_delay) else 0))
+    i16(to + (from - to) * max(fade - now % @setup.samples_per_frame, 0) / (fade + 1))
+  })
 }
 
 fn Model.source_pixel(self, source: Source, x: Int) -> u16 {
@@ -104,13 +145,20 @@ fn ModelCamera.counts(self) -> Counts {
   }
 }
 
-fn send_line(edit mixer: Studio, edit camera: ModelCamera, index: Size, is_lost: Bool) {
+fn send_line(
+  edit mixer: Studio,
+  edit camera: ModelCamera,
+  index: Size,
+  is_lost: Bool,
+  sample: Int,
+) {
   (frame, row) = (camera.sent / shape.height, camera.sent % shape.height)
   camera.sent += 1
   if is_lost { return }
   line = line_of(List.filled_by(shape.width, x => color(index, frame, x, row)))
   mixer.receive_line(index, frame, row, line)
   camera.arrived.push(frame)
+  if row == 0 { camera.first_sample[frame] = sample }
   if camera.arrived.count(each => each == frame) == shape.height { camera.whole.push(frame) }
 }
 
@@ -127,18 +175,26 @@ fn any_button(edit rng: random.Rng) -> Button {
   }
 }
 
-test "cameras, losses and buttons in any order give the model's pictures, lamps and counts" (
+test "cameras, losses and buttons in any order give the model's pictures, sound, lamps and counts" (
   seed: u32,
 ) {
   var rng = random.new(Int(seed))
-  var mixer = Studio.new(Setup { shape, cameras, samples_per_frame: 0 })
-  var model = Model { cameras: List.filled(cameras, ModelCamera {}) }
-  var program = List.filled(2 * shape.width, u8(0)), preview = copy program, sound = List<i16>()
+  samples = if rng.below(8) == 0 { 0 } else { rng.below(120) }
+  lip_sync: LipSync = if rng.below(4) == 0 { :steady } else { :tracking }
+  setup = Setup { shape, cameras, samples_per_frame: samples, lip_sync }
+  var mixer = Studio.new(setup)
+  var model = Model {
+    setup,
+    cameras: List.filled(cameras, ModelCamera {}),
+    delays: [samples * 3 / 2],
+  }
+
+  var program = List.filled(2 * shape.width, u8(0)), preview = copy program
   for line in 0..30 * shape.height {
     // Camera 0 runs at half speed on average, and camera 2 at one and a half.
     for index, edit camera in model.cameras {
       for _ in 0..rng.below(index + 2) {
-        send_line(edit mixer, edit camera, index, rng.below(80) == 0)
+        send_line(edit mixer, edit camera, index, rng.below(80) == 0, model.tape.size)
       }
     }
 
@@ -155,8 +211,12 @@ test "cameras, losses and buttons in any order give the model's pictures, lamps 
     }
 
     if model.row == 0 { model.begin_picture() }
-    mixer.scan_line([], edit program, edit preview, edit sound)
+    due = (line + 1) * samples / shape.height - model.tape.size
+    microphone = List.filled_by(due, _ => i16.wrap(rng.below(0x10000)))
+    var sound = List.filled(due, i16(0))
+    mixer.scan_line(microphone, edit program, edit preview, edit sound)
     expect program == model.program_line() and preview == model.preview_line()
+    expect sound == model.sound(microphone) and mixer.sound_delay() == model.delays.last()
     if model.row % 6 == 0 {
       for index, camera in model.cameras {
         expect mixer.is_lamp_lit(index) == model.is_lit(index)
