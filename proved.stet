@@ -1,6 +1,6 @@
 // Rules that are claimed of a use of the package, and not of one call. Users can't import this.
 import ./simulation { Simulation }
-import ./studio { Studio }
+import ./studio { Effect, Frames, Panel, Studio, Transition }
 
 // A simulation asks for no memory of its own as it runs. This isn't claimed on `run_frame`, where
 // it would also forbid the caller's `shoot` to allocate.
@@ -10,4 +10,24 @@ pub fn run_with_gray_cameras(edit simulation: Simulation, edit studio: Studio, m
   claim never allocates
 
   simulation.run_frame(edit studio, microphone, (shot, edit line) => line.fill(u8.wrap(shot.frame)))
+}
+
+// An `:auto` of n frames leaves the outgoing source on the program bus for n - 1 pictures, and has
+// swapped the buses in the next, for good.
+pub fn run_transition(edit panel: Panel, effect: Effect, frames: Frames, pictures: Size) {
+  require panel.transition is none
+  claim (panel.transition is none) == (pictures >= frames)
+  claim panel.program == if pictures < frames { old panel.program } else { old panel.preview }
+  claim panel.preview == if pictures < frames { old panel.preview } else { old panel.program }
+
+  panel.press(:auto(effect, frames))
+  for done in 0..pictures {
+    invariant if done < frames {
+      panel == Panel { ..old panel, transition: Transition { effect, frames, done } }
+    } else {
+      panel == (old panel).pressed(:cut)
+    }
+
+    panel.advance()
+  }
 }

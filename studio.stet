@@ -121,7 +121,7 @@ pub type Studio {
 
 // Returns a studio with black on the program and the preview.
 pub fn Studio.new(setup: Setup) -> Studio {
-  claim result.setup == setup and result.row == 0
+  claim result.setup == setup and result.row == 0 and result.panel == Panel {}
 
   // The sound starts with a frame and a half of silence.
   claim result.sound_delay() == setup.samples_per_frame * 3 / 2 and result.sound.fade_left == 0
@@ -172,6 +172,8 @@ pub fn Studio.press(edit self, button: Button) fails Refusal {
   claim never allocates
   claim if fails { identical(self, old self) }
   claim identical(self, Studio { ..old self, panel: @panel })
+  claim succeeds == button.fits(@setup.cameras)
+  claim if succeeds { @panel == (old @panel).pressed(button) }
 
   if button is :program(:camera(camera)) | :preview(:camera(camera)) and camera >= @setup.cameras {
     fail Refusal.no_such_camera
@@ -218,6 +220,11 @@ pub fn Studio.scan_line(
   claim never allocates
   claim @setup == old @setup and @row == (old @row + 1) % @setup.shape.height
   claim @now == old @now + 1
+
+  // The top line takes up the buttons that have been pressed, and moves a transition on.
+  claim if old @row == 0 {
+    @panel == (old @panel).advanced() and @scene.panel() == @panel
+  }
 
   // Below the top line, the cameras' frames and the panel's settings stay as they are.
   claim if old @row > 0 {

@@ -22,6 +22,8 @@ pub data Panel {
 }
 
 pub fn Panel.press(edit self, button: Button) {
+  claim self == (old self).pressed(button)
+
   match button {
     :program(source) => @program = source
     :preview(source) => @preview = source
@@ -33,6 +35,8 @@ pub fn Panel.press(edit self, button: Button) {
 
 // Moves a transition on by one picture.
 pub fn Panel.advance(edit self) {
+  claim self == (old self).advanced()
+
   transition = @transition else return
   if transition.done + 1 < transition.frames {
     @transition = Transition { ..transition, done: transition.done + 1 }
@@ -46,6 +50,27 @@ fn Panel.cut(edit self) {
   @transition = none
 }
 
+// The panel after a button has been pressed.
+pub spec fn Panel.pressed(self, button: Button) -> Panel {
+  match button {
+    :program(source) => Panel { ..self, program: source }
+    :preview(source) => Panel { ..self, preview: source }
+    :cut => Panel { program: @preview, preview: @program, caption: @caption }
+    :auto(effect, frames) => Panel {
+      ..self,
+      transition: @transition else Transition { effect, frames },
+    }
+    :caption(mode) => Panel { ..self, caption: mode }
+  }
+}
+
+// The panel that the next picture uses. A transition's last picture is a cut.
+pub spec fn Panel.advanced(self) -> Panel {
+  running = @transition else return self
+  if running.done == running.frames - 1 { return @pressed(:cut) }
+  Panel { ..self, transition: Transition { ..running, done: running.done + 1 } }
+}
+
 // Whether the panel only selects cameras that a studio with this many has.
 pub spec fn Panel.fits(self, cameras: Int) -> Bool {
   @program.fits(cameras) and @preview.fits(cameras)
@@ -53,4 +78,8 @@ pub spec fn Panel.fits(self, cameras: Int) -> Bool {
 
 pub spec fn Source.fits(self, cameras: Int) -> Bool {
   if self is :camera(camera) { camera < cameras } else { true }
+}
+
+pub spec fn Button.fits(self, cameras: Int) -> Bool {
+  if self is :program(source) | :preview(source) { source.fits(cameras) } else { true }
 }
