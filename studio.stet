@@ -7,7 +7,7 @@ pub module
 
 must only panic explicitly
 
-import ./src/caption { Caption }
+import ./src/caption { Caption, has_room, is_printable }
 import ./src/delay_line { DelayLine, is_faded }
 import ./src/frame_store { FrameStore, SentLine }
 import ./src/panel
@@ -192,6 +192,9 @@ pub fn Studio.load_caption(edit self, lines: [Str]) fails CaptionError {
     has_new_caption: @has_new_caption,
   })
 
+  claim succeeds == (is_printable(lines) and has_room(@setup.shape, lines))
+  claim if succeeds { identical(@latest_caption(), @next_caption) }
+
   @next_caption.load(lines)
   @has_new_caption = true
 }
@@ -225,6 +228,10 @@ pub fn Studio.scan_line(
   claim if old @row == 0 {
     @panel == (old @panel).advanced() and @scene.panel() == @panel
   }
+
+  // It takes up the latest caption too, which then stays until another is loaded.
+  claim if old @row == 0 { identical(@scene.caption(), (old self).latest_caption()) }
+  claim identical(@latest_caption(), (old self).latest_caption())
 
   // Below the top line, the cameras' frames and the panel's settings stay as they are.
   claim if old @row > 0 {
@@ -328,6 +335,10 @@ fn Studio.source_line(self, source: Source) -> [u8] {
     :black => @black_line
     :camera(camera) => @stores[camera].line(@row)
   }
+}
+
+spec fn Studio.latest_caption(self) -> Caption {
+  if @has_new_caption { @next_caption } else { @scene.caption() }
 }
 
 // The number of the microphone's first sample in this line, counting both from the studio's start.

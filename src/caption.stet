@@ -51,13 +51,12 @@ pub fn Caption.new(shape: Shape) -> Caption {
 pub fn Caption.load(edit self, lines: [Str]) {
   claim @letters.shape == old @letters.shape
   claim if fails { identical(self, old self) }
+  claim succeeds == (is_printable(lines) and has_room(@letters.shape, lines))
 
   grid = Grid.of(@letters.shape)
   room = grid.room()
   for line in lines {
-    for character in line.chars {
-      if character is not ' '..='~' { fail CaptionError.unknown_character(character) }
-    }
+    if first_unknown(line) is some(character) { fail CaptionError.unknown_character(character) }
   }
 
   if lines.size > room.lines or lines.any(line => line.size > room.columns) {
@@ -72,6 +71,16 @@ pub fn Caption.load(edit self, lines: [Str]) {
 
   @bottom = grid.height * grid.dot
   @top = if lines.is_empty() { @bottom } else { (first - padding) * grid.dot }
+}
+
+fn first_unknown(line: Str) -> Char? {
+  claim (result is none) == every character in line.chars { ' ' <= character <= '~' }
+
+  for character in line.chars {
+    if character is not ' '..='~' { return character }
+  }
+
+  none
 }
 
 // Puts the caption over one line of a picture.
@@ -146,4 +155,18 @@ fn Grid.draw_line(self, edit letters: Picture, text: Str, top: Size) {
 
 fn Grid.fits(self, shape: Shape) -> Bool {
   @width * @dot <= shape.width and @height * @dot <= shape.height
+}
+
+pub spec fn is_printable(lines: [Str]) -> Bool {
+  every line in lines {
+    every character in line.chars { ' ' <= character <= '~' }
+  }
+}
+
+// A character takes 6 by 10 dots, and the band 3 more above, clear of the picture's last sixteenth.
+// A dot is a pixel wide for each whole time that 160 by 120 fits in the picture, and at least one.
+pub spec fn has_room(shape: Shape, lines: [Str]) -> Bool {
+  dot = max(min(shape.width / 160, shape.height / 120), 1)
+  (lines.size == 0 or (10 * lines.size + 3) * dot <= shape.height - shape.height / 16)
+    and every line in lines { 6 * line.size * dot <= shape.width }
 }

@@ -97,3 +97,13 @@ test "the picture shows through the band, and not through the letters" (color: u
     }))
   }
 }
+
+test "a caption that just fits is drawn in full" {
+  (width, height, columns, rows) = each((160, 120, 26, 11), (6, 13, 1, 1), (335, 245, 27, 11))
+  full = "_".repeat(columns)
+  caption = caption_of(width, height, List.filled(rows, full[..]))
+  dots = caption.drawing().sum(line => line.count("#"))
+  expect dots == 5 * columns * rows * if width < 320 { 1 } else { 4 }
+  expect caption_of(width, height, [full + "_"]) fails :too_large(_)
+  expect caption_of(width, height, List.filled(rows + 1, "_"[..])) fails :too_large(_)
+}

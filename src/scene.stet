@@ -27,10 +27,13 @@ pub fn Scene.shape(self) -> Shape { @layers.shape }
 
 pub fn Scene.panel(self) -> Panel { @layers.panel }
 
+pub spec fn Scene.caption(self) -> Caption { @layers.caption }
+
 // Starts a picture. If the caption is new, the scene takes it, and gives back its old buffer.
 pub fn Scene.begin(edit self, panel: Panel, edit caption: Caption, is_new: Bool) {
   require caption.letters.shape == @shape()
   claim @shape() == (old self).shape() and @panel() == panel and caption.letters.shape == @shape()
+  claim identical(@caption(), if is_new { old caption } else { (old self).caption() })
 
   @layers.panel = panel
   if is_new { swap(edit @layers.caption, edit caption) }
