@@ -35,12 +35,17 @@ pub fn to_rgb(pixel: Pixel) -> [u8; 3] {
 
 pub fn pixel_at(line: [u8], x: Size) -> Pixel {
   require 2 * x + 2 <= line.size
+  claim result == color_at(line, x)
 
   line.load_le16(2 * x)
 }
 
 pub fn set_pixel(edit line: [u8], x: Size, pixel: Pixel) {
   require 2 * x + 2 <= line.size
+  claim color_at(line, x) == pixel
+  claim every other in 0..line.size / 2 {
+    other == x or color_at(line, other) == color_at(old line, other)
+  }
 
   line.store_le16(2 * x, pixel)
 }
@@ -51,6 +56,11 @@ pub inline fn blend_word(from: u64, to: u64, weight: Weight) -> u64 {
   claim every lane in 0..4 { is_mean(result, from, to, weight, 16 * lane, 31) } by bits
   claim every lane in 0..4 { is_mean(result, from, to, weight, 16 * lane + 5, 63) } by bits
   claim every lane in 0..4 { is_mean(result, from, to, weight, 16 * lane + 11, 31) } by bits
+  claim every lane in 0..4 {
+    lane_of(result, lane) == blended(lane_of(from, lane), lane_of(to, lane), weight)
+  } by {
+    means_make_a_blend(result, from, to, weight, lane)
+  }
 
   first = weigh(from & first_channels, to & first_channels, weight) +% first_rounding
   second =
@@ -66,19 +76,92 @@ inline fn weigh(from: u64, to: u64, weight: Weight) -> u64 {
   (from <<% 5) +% (to -% from) *% u64(weight)
 }
 
+// Writes four pixels at once, starting with the pixel `x`.
+pub inline fn store_word(edit line: [u8], x: Size, word: u64) {
+  require 2 * x + 8 <= line.size
+  claim every at in 0..line.size / 2 {
+    color_at(line, at)
+      == if x <= at < x + 4 { lane_of(word, at - x) } else { color_at(old line, at) }
+  }
+
+  line.store_le64(2 * x, word)
+}
+
+pub inline fn load_word(line: [u8], x: Size) -> u64 {
+  require 2 * x + 8 <= line.size
+  claim every at in x..x + 4 { lane_of(result, at - x) == color_at(line, at) }
+
+  line.load_le64(2 * x)
+}
+
 // Writes the blend of two lines.
 pub simd fn dissolve(from: [u8], to: [u8], weight: Weight, edit out: [u8]) {
   require from.size == out.size, to.size == out.size
+  claim is_dissolved(out, from, to, weight, out.size / 2)
 
   words = out.size / 8
   for word in 0..words {
-    at = 8 * word
-    out.store_le64(at, blend_word(from.load_le64(at), to.load_le64(at), weight))
+    invariant is_dissolved(out, from, to, weight, 4 * word)
+
+    x = 4 * word
+    store_word(edit out, x, blend_word(load_word(from, x), load_word(to, x), weight))
   }
 
   for x in 4 * words..out.size / 2 {
-    set_pixel(edit out, x, u16.wrap(blend_word(pixel_at(from, x), pixel_at(to, x), weight)))
+    invariant is_dissolved(out, from, to, weight, x)
+
+    set_pixel(edit out, x, blend_pixel(pixel_at(from, x), pixel_at(to, x), weight))
   }
+}
+
+pub inline fn blend_pixel(from: Pixel, to: Pixel, weight: Weight) -> Pixel {
+  claim result == blended(from, to, weight)
+
+  u16.wrap(blend_word(from, to, weight))
+}
+
+// The pixel in this column of a line.
+pub spec fn color_at(line: [u8], x: Int) -> Int {
+  if 0 <= x and 2 * x + 2 <= line.size { line[2 * x] + 256 * line[2 * x + 1] } else { 0 }
+}
+
+// The pixel whose red, green and blue are each the rounded, weighted mean of two others'.
+pub spec fn blended(from: Int, to: Int, weight: Int) -> Int {
+  opaque
+  2048 * mean(from / 2048, to / 2048, weight)
+    + 32 * mean(from / 32 % 64, to / 32 % 64, weight)
+    + mean(from % 32, to % 32, weight)
+}
+
+spec fn mean(from: Int, to: Int, weight: Int) -> Int {
+  (from * (32 - weight) + to * weight + 16) / 32
+}
+
+// One of a word's four pixels.
+pub spec fn lane_of(word: u64, lane: Int) -> Int { level(word, 16 * lane, 0xffff) }
+
+spec fn is_dissolved(out: [u8], from: [u8], to: [u8], weight: Int, width: Int) -> Bool {
+  every x in 0..width {
+    color_at(out, x) == blended(color_at(from, x), color_at(to, x), weight)
+  }
+}
+
+proof fn means_make_a_blend(mixed: u64, from: u64, to: u64, weight: Weight, lane: Int) {
+  require 0 <= lane < 4, is_mean(mixed, from, to, weight, 16 * lane, 31)
+  require is_mean(mixed, from, to, weight, 16 * lane + 5, 63)
+  require is_mean(mixed, from, to, weight, 16 * lane + 11, 31)
+  claim lane_of(mixed, lane) == blended(lane_of(from, lane), lane_of(to, lane), weight)
+
+  lane_has_channels(mixed, lane)
+  lane_has_channels(from, lane)
+  lane_has_channels(to, lane)
+}
+
+proof fn lane_has_channels(word: u64, lane: Int) {
+  require 0 <= lane < 4
+  claim level(word, 16 * lane, 31) == lane_of(word, lane) % 32 by bits
+  claim level(word, 16 * lane + 5, 63) == lane_of(word, lane) / 32 % 64 by bits
+  claim level(word, 16 * lane + 11, 31) == lane_of(word, lane) / 2048 by bits
 }
 
 spec fn is_mean(mixed: u64, from: u64, to: u64, weight: Weight, shift: Int, mask: u64) -> Bool {
