@@ -146,6 +146,12 @@ spec fn is_dissolved(out: [u8], from: [u8], to: [u8], weight: Int, width: Int) -
   }
 }
 
+// All of one pixel and none of the other is that pixel.
+pub proof fn blend_ends(from: Int, to: Int) {
+  require 0 <= from <= 0xffff, 0 <= to <= 0xffff
+  claim blended(from, to, 0) == from and blended(from, to, 32) == to
+}
+
 proof fn means_make_a_blend(mixed: u64, from: u64, to: u64, weight: Weight, lane: Int) {
   require 0 <= lane < 4, is_mean(mixed, from, to, weight, 16 * lane, 31)
   require is_mean(mixed, from, to, weight, 16 * lane + 5, 63)

@@ -1,6 +1,6 @@
 // Wipes and dissolves, worked out a line at a time.
 import ./picture { Shape, Side }
-import ./pixels { Weight, full_weight }
+import ./pixels { Weight, blended, color_at, full_weight }
 
 // The last three open from the middle of the picture.
 pub type Wipe = left_to_right | top_to_bottom | box | diamond | iris
@@ -72,6 +72,11 @@ fn centered(width: Side, reach: Int) -> LineMix {
 // Writes one mixed line. Only a dissolve needs arithmetic, and the rest is copied.
 pub fn LineMix.render(self, outgoing: [u8], incoming: [u8], edit out: [u8]) {
   require outgoing.size == out.size, incoming.size == out.size, 2 * @end <= out.size
+  claim every x in 0..out.size / 2 {
+    color_at(out, x) == blended(color_at(outgoing, x), color_at(incoming, x), @weight_at(x))
+  } by {
+    pixels.blend_ends(color_at(outgoing, x), color_at(incoming, x))
+  }
 
   (start, end) = (2 * @start, 2 * @end)
   out[..start].copy_from(outgoing[..start])
@@ -80,6 +85,11 @@ pub fn LineMix.render(self, outgoing: [u8], incoming: [u8], edit out: [u8]) {
     out[start..end].copy_from(incoming[start..end])
   } else {
     pixels.dissolve(outgoing[start..end], incoming[start..end], @weight, edit out[start..end])
+    prove every x in @start..@end {
+      color_at(out, x) == color_at(out[start..end], x - @start)
+        and color_at(outgoing, x) == color_at(outgoing[start..end], x - @start)
+        and color_at(incoming, x) == color_at(incoming[start..end], x - @start)
+    }
   }
 }
 
