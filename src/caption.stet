@@ -3,8 +3,10 @@
 // The letters are drawn once, when the text is loaded, so keying a line costs one blend and one
 // "or" for every four pixels.
 import ./font { glyph_height, glyph_width }
-import ./picture { Picture, Shape, Side }
-import ./pixels { blend_word, pixel_at, set_pixel }
+import ./picture { Picture, Shape, Side, is_stencil }
+import ./pixels {
+  blend_word, blended, color_at, lane_of, load_word, pixel_at, set_pixel, store_word,
+}
 
 // A character with the gap after it, and a line with the gap below it, in the font's dots.
 const cell_width = glyph_width + 1
@@ -39,6 +41,7 @@ pub type Caption {
   top: Size = 0,
   bottom: Size = 0,
 }
+  claim is_stencil(@letters.bytes)
 
 // Returns an empty caption, which has no band.
 pub fn Caption.new(shape: Shape) -> Caption {
@@ -86,6 +89,9 @@ fn first_unknown(line: Str) -> Char? {
 // Puts the caption over one line of a picture.
 pub fn Caption.key(self, row: Size, edit line: [u8]) {
   require row < @letters.shape.height, line.size == @letters.shape.line_size()
+  claim every x in 0..@letters.shape.width {
+    color_at(line, x) == @keyed(color_at(old line, x), x, row)
+  }
 
   if @top <= row < @bottom { key_band(@letters.line(row), edit line) }
 }
@@ -93,26 +99,55 @@ pub fn Caption.key(self, row: Size, edit line: [u8]) {
 // Whether a letter hides this pixel of the picture. The band never does.
 pub fn Caption.hides(self, x: Size, row: Size) -> Bool {
   require row < @letters.shape.height, x < @letters.shape.width
+  claim result == @has_letter(x, row)
 
   @top <= row < @bottom and pixel_at(@letters.line(row), x) != pixels.black
 }
 
 simd fn key_band(letters: [u8], edit line: [u8]) {
   require letters.size == line.size
+  proved require is_stencil(letters)
+  claim is_keyed(line, old line, letters, line.size / 2)
 
   words = line.size / 8
   for word in 0..words {
-    at = 8 * word
-    line.store_le64(at, key_word(line.load_le64(at), letters.load_le64(at)))
+    invariant is_keyed(line, old line, letters, 4 * word)
+
+    x = 4 * word
+    store_word(edit line, x, key_word(load_word(line, x), load_word(letters, x)))
   }
 
   for x in 4 * words..line.size / 2 {
-    set_pixel(edit line, x, u16.wrap(key_word(pixel_at(line, x), pixel_at(letters, x))))
+    invariant is_keyed(line, old line, letters, x)
+
+    set_pixel(edit line, x, key_pixel(pixel_at(line, x), pixel_at(letters, x)))
   }
 }
 
 inline fn key_word(behind: u64, letters: u64) -> u64 {
-  blend_word(behind, band_color, band_weight) | letters
+  claim every lane in 0..4 {
+    if lane_of(letters, lane) is 0 | 0xffff {
+      lane_of(result, lane) == in_band(lane_of(behind, lane), lane_of(letters, lane))
+    }
+  }
+
+  band = blend_word(behind, band_color, band_weight)
+  prove every lane in 0..4 {
+    lane_of(band_color, lane) == 8
+      and (if lane_of(letters, lane) == 0 { lane_of(band | letters, lane) == lane_of(band, lane) })
+      and (if lane_of(letters, lane) == 0xffff { lane_of(band | letters, lane) == 0xffff })
+  } by bits
+
+  band | letters
+}
+
+inline fn key_pixel(behind: u16, letter: u16) -> u16 {
+  claim if letter is 0 | 0xffff { result == in_band(behind, letter) }
+
+  word = key_word(behind, letter)
+  prove lane_of(word, 0) == u16.wrap(word)
+  prove lane_of(behind, 0) == behind and lane_of(letter, 0) == letter
+  u16.wrap(word)
 }
 
 // The part of the picture that a caption may use, measured in the font's dots. Each of those is a
@@ -134,6 +169,7 @@ fn Grid.room(self) -> CaptionRoom {
 fn Grid.draw_line(self, edit letters: Picture, text: Str, top: Size) {
   require @fits(letters.shape), text.size * cell_width <= @width, top + cell_height <= @height
   claim letters.shape == old letters.shape
+  claim if is_stencil(old letters.bytes) { is_stencil(letters.bytes) }
 
   left = (@width - text.size * cell_width + 1) / 2
   for index, byte in text.bytes {
@@ -155,6 +191,32 @@ fn Grid.draw_line(self, edit letters: Picture, text: Str, top: Size) {
 
 fn Grid.fits(self, shape: Shape) -> Bool {
   @width * @dot <= shape.width and @height * @dot <= shape.height
+}
+
+// What a pixel becomes when the caption is put over it.
+pub spec fn Caption.keyed(self, behind: Int, x: Int, row: Int) -> Int {
+  if @has_letter(x, row) { return 0xffff }
+  if @top <= row < @bottom { blended(behind, 0x0008, 16) } else { behind }
+}
+
+pub spec fn Caption.has_letter(self, x: Int, row: Int) -> Bool {
+  @top <= row < @bottom and row < @letters.shape.height and color_at(@letters.line(row), x) != 0
+}
+
+spec fn in_band(behind: Int, letter: Int) -> Int {
+  if letter == 0 { blended(behind, 0x0008, 16) } else { 0xffff }
+}
+
+// Whether just the first `done` pixels of a line in the band have been keyed.
+spec fn is_keyed(line: [u8], before: [u8], letters: [u8], done: Int) -> Bool {
+  every x in 0..line.size / 2 {
+    color_at(line, x)
+      == if x < done {
+        in_band(color_at(before, x), color_at(letters, x))
+      } else {
+        color_at(before, x)
+      }
+  }
 }
 
 pub spec fn is_printable(lines: [Str]) -> Bool {

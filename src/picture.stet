@@ -1,5 +1,5 @@
 // One frame's pixels, in a buffer that never changes size.
-import ./pixels { Pixel }
+import ./pixels { Pixel, color_at }
 
 // A width or a height, in pixels.
 pub type Side = Int where 1 <= it <= 0xffff
@@ -22,6 +22,11 @@ pub fn Picture.new(shape: Shape) -> Picture {
 pub fn Picture.line(self, row: Size) -> [u8] {
   require row < @shape.height
   claim result.size == @shape.line_size()
+  claim if is_stencil(@bytes) { is_stencil(result) } by {
+    prove every x in 0..@shape.width {
+      color_at(result, x) == color_at(@bytes, row * @shape.width + x)
+    }
+  }
 
   start = row * @shape.line_size()
   @bytes[start..start + @shape.line_size()]
@@ -37,7 +42,7 @@ pub fn Picture.set_line(edit self, row: Size, line: [u8]) {
 }
 
 pub fn Picture.clear(edit self) {
-  claim @shape == old @shape
+  claim @shape == old @shape and @is_black()
 
   @bytes.fill(0)
 }
@@ -45,6 +50,7 @@ pub fn Picture.clear(edit self) {
 pub fn Picture.fill_square(edit self, left: Size, top: Size, side: Side, color: Pixel) {
   require left + side <= @shape.width, top + side <= @shape.height
   claim @shape == old @shape
+  claim if color == pixels.white and is_stencil(old @bytes) { is_stencil(@bytes) }
 
   for y in top..top + side {
     for x in left..left + side { pixels.set_pixel(edit @bytes, y * @shape.width + x, color) }
@@ -53,4 +59,9 @@ pub fn Picture.fill_square(edit self, left: Size, top: Size, side: Side, color: 
 
 pub spec fn Picture.is_black(self) -> Bool {
   every byte in @bytes { byte == 0 }
+}
+
+// Whether every pixel is black or white.
+pub spec fn is_stencil(bytes: [u8]) -> Bool {
+  every x in 0..bytes.size / 2 { color_at(bytes, x) == 0 or color_at(bytes, x) == 0xffff }
 }
