@@ -12,7 +12,7 @@ import ./src/delay_line { DelayLine, is_faded }
 import ./src/frame_store { FrameStore, SentLine }
 import ./src/panel
 import ./src/picture
-import ./src/pixels
+import ./src/pixels { color_at }
 import ./src/scene { Scene }
 import ./src/transition
 
@@ -109,7 +109,7 @@ pub type Studio {
 }
   claim @row < @setup.shape.height and @stores.size == @setup.cameras
   claim @row == @now % @setup.shape.height
-  claim @black_line.size == @setup.shape.line_size()
+  claim @black_line.size == @setup.shape.line_size() and every byte in @black_line { byte == 0 }
   claim every store in @stores { store.shape == @setup.shape and store.began_by(@now) }
   claim @sound.max_delay() == max_delay_frames * @setup.samples_per_frame
   claim @panel.fits(@setup.cameras) and @scene.panel().fits(@setup.cameras)
@@ -224,6 +224,17 @@ pub fn Studio.scan_line(
   claim @setup == old @setup and @row == (old @row + 1) % @setup.shape.height
   claim @now == old @now + 1
 
+  // Every pixel comes from the same place in the frames on show, as their cameras sent them.
+  claim every x in 0..@setup.shape.width {
+    color_at(program, x) == @program_color(x, old @row)
+      and color_at(preview, x) == @preview_color(x, old @row)
+  }
+
+  // The top line puts each camera's newest whole frame on show.
+  claim if old @row == 0 {
+    every camera, store in @stores { store.is_advanced((old @stores)[camera]) }
+  }
+
   // The top line takes up the buttons that have been pressed, and moves a transition on.
   claim if old @row == 0 {
     @panel == (old @panel).advanced() and @scene.panel() == @panel
@@ -291,6 +302,9 @@ fn Studio.begin_picture(edit self) {
   proved require @row == 0
   claim @setup == old @setup and @now == old @now and @row == 0 and @sound.is_retimed(old @sound)
   claim if @setup.lip_sync == :steady { @sound.delay == old @sound.delay }
+  claim every camera, store in @stores { store.is_advanced((old @stores)[camera]) }
+  claim @panel == (old @panel).advanced() and @scene.panel() == @panel
+  claim identical(@scene.caption(), (old self).latest_caption()) and not @has_new_caption
 
   for edit store in @stores { store.advance() }
   @panel.advance()
@@ -330,11 +344,31 @@ fn Studio.leading_camera(self) -> Size? {
 fn Studio.source_line(self, source: Source) -> [u8] {
   proved require source.fits(@setup.cameras)
   claim result.size == @setup.shape.line_size()
+  claim every x in 0..@setup.shape.width { color_at(result, x) == @source_color(source, x, @row) }
 
   match source {
     :black => @black_line
     :camera(camera) => @stores[camera].line(@row)
   }
+}
+
+// A pixel of the program picture that the last scanned line belongs to.
+pub spec fn Studio.program_color(self, x: Int, row: Int) -> Int {
+  outgoing = @source_color(@scene.panel().program, x, row)
+  incoming = @source_color(@scene.panel().preview, x, row)
+  @scene.program_color(x, row, outgoing, incoming)
+}
+
+pub spec fn Studio.preview_color(self, x: Int, row: Int) -> Int {
+  @scene.preview_color(x, row, @source_color(@scene.panel().preview, x, row))
+}
+
+// A source's pixel, as its camera sent it. It's black if there's no frame.
+spec fn Studio.source_color(self, source: Source, x: Int, row: Int) -> Int {
+  :camera(camera) = source else return 0
+  if camera >= @stores.size { return 0 }
+  lines = @stores[camera].frame_on_show()
+  if 0 <= row < lines.size { color_at(lines[row].bytes, x) } else { 0 }
 }
 
 spec fn Studio.latest_caption(self) -> Caption {

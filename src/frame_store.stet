@@ -151,15 +151,7 @@ pub fn FrameStore.receive(edit self, number: Int, row: Size, line: [u8], now: Si
 
 // Puts the newest whole frame on show. If there's no new one, the last is repeated.
 pub fn FrameStore.advance(edit self) {
-  claim @shape == old @shape and not @has_waiting
-  claim @has_picture == (old @has_picture or old @has_waiting)
-  claim identical(@showing, if old @has_waiting { old @waiting } else { old @showing })
-  claim (@fresh_since() is not none) == old @has_waiting
-  claim @counts.shown == old @counts.shown + Int(old @has_waiting)
-  claim @counts.repeated == old @counts.repeated + Int(old @has_picture and not old @has_waiting)
-  claim @counts.begun == old @counts.begun and @counts.dropped == old @counts.dropped
-  claim @number == old @number and @has_arrived == old @has_arrived
-  claim @rows == old @rows and @has_gap == old @has_gap and @sent == old @sent
+  claim @is_advanced(old self)
 
   @is_repeat = not @has_waiting
   if @has_waiting {
@@ -177,7 +169,7 @@ pub fn FrameStore.line(self, row: Size) -> [u8] {
   require row < @shape.height
   claim result.size == @shape.line_size()
   claim if @has_picture {
-    is_one_frame(@frame_on_show(), @shape) and result == @frame_on_show()[row].bytes
+    result == @frame_on_show()[row].bytes
   } else {
     every byte in result { byte == 0 }
   }
@@ -194,8 +186,29 @@ pub fn FrameStore.fresh_since(self) -> Size? {
 
 fn FrameStore.is_partway(self) -> Bool { @number is not none and @rows < @shape.height }
 
+// The rule for the start of a picture, given the store as it was before.
+pub spec fn FrameStore.is_advanced(self, before: FrameStore) -> Bool {
+  is_new = before.has_waiting
+  identical(@showing, if is_new { before.waiting } else { before.showing })
+    and @has_picture == (before.has_picture or is_new)
+    and not @has_waiting
+    and (@fresh_since() is not none) == is_new
+    and @counts.shown == before.counts.shown + Int(is_new)
+    and @counts.repeated == before.counts.repeated + Int(before.has_picture and not is_new)
+    and @counts.begun == before.counts.begun
+    and @counts.dropped == before.counts.dropped
+    and @shape == before.shape
+    and @sent == before.sent
+    and @number == before.number
+    and @has_arrived == before.has_arrived
+    and @rows == before.rows
+    and @has_gap == before.has_gap
+}
+
 // The lines that the picture on show was made from, which the camera sent one after another.
 pub spec fn FrameStore.frame_on_show(self) -> [SentLine] {
+  claim if @has_picture { is_one_frame(result, @shape) }
+
   if not @has_picture { return [] }
   @sent[@showing.top_line.index..@showing.top_line.index + @shape.height]
 }

@@ -3,7 +3,7 @@
 import ./caption { Caption }
 import ./panel { Panel, Source }
 import ./picture { Shape }
-import ./pixels { full_weight }
+import ./pixels { blended, color_at, full_weight }
 import ./transition { LineMix, unmixed }
 
 // The program bus, whose source is going out, and the preview bus, whose source is coming in.
@@ -60,6 +60,13 @@ pub fn Scene.render(
 ) {
   require row < @shape().height, program.size == @shape().line_size(), preview.size == program.size
   require outgoing.size == program.size, incoming.size == program.size
+  claim every x in 0..@shape().width {
+    color_at(program, x) == @program_color(x, row, color_at(outgoing, x), color_at(incoming, x))
+  }
+
+  claim every x in 0..@shape().width {
+    color_at(preview, x) == @preview_color(x, row, color_at(incoming, x))
+  }
 
   @layers.line_mix(row).render(outgoing, incoming, edit program)
   if @panel().caption == :on_air { @layers.caption.key(row, edit program) }
@@ -109,6 +116,18 @@ fn Layers.has_gap(self, row: Size, start: Size, end: Size) -> Bool {
   }
 
   false
+}
+
+// The rule for the outputs, given each bus's color at one pixel.
+
+pub spec fn Scene.program_color(self, x: Int, row: Int, outgoing: Int, incoming: Int) -> Int {
+  if row < 0 or row >= @shape().height { return 0 }
+  mixed = blended(outgoing, incoming, @layers.line_mix(row).weight_at(x))
+  if @panel().caption == :on_air { @caption().keyed(mixed, x, row) } else { mixed }
+}
+
+pub spec fn Scene.preview_color(self, x: Int, row: Int, incoming: Int) -> Int {
+  if @panel().caption == :off { incoming } else { @caption().keyed(incoming, x, row) }
 }
 
 // The rule for the lamps, a pixel at a time.
