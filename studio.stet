@@ -122,6 +122,7 @@ pub type Studio {
 // Returns a studio with black on the program and the preview.
 pub fn Studio.new(setup: Setup) -> Studio {
   claim result.setup == setup and result.row == 0 and result.panel == Panel {}
+  claim every store in result.stores { store.counts == Counts {} and store.sent.size == 0 }
 
   // The sound starts with a frame and a half of silence.
   claim result.sound_delay() == setup.samples_per_frame * 3 / 2 and result.sound.fade_left == 0
@@ -152,8 +153,10 @@ pub fn Studio.receive_line(edit self, camera: Size, frame: Int, row: Size, line:
       and not (old @stores)[camera].has_received(frame, row))
 
   claim if succeeds {
-    @stores[camera].sent
-      == (old @stores)[camera].sent + [SentLine { number: frame, row, bytes: line, time: @now }]
+    @stores[camera].has_taken(
+      SentLine { number: frame, row, bytes: line, time: @now },
+      before: (old @stores)[camera],
+    )
   }
 
   // A camera changes nothing but its own frame store.

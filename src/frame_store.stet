@@ -87,9 +87,8 @@ pub fn FrameStore.has_received(self, number: Int, row: Size) -> Bool {
 // Takes one line of the camera's frame with this number, at the time `now`.
 pub fn FrameStore.receive(edit self, number: Int, row: Size, line: [u8], now: Size) {
   require row < @shape.height, line.size == @shape.line_size()
-  claim @shape == old @shape
+  claim @has_taken(SentLine { number, row, bytes: line, time: now }, before: old self)
   claim if (old self).began_by(now) { @began_by(now) }
-  claim @sent == old @sent + [SentLine { number, row, bytes: line, time: now }]
 
   // The store knows just which lines of the latest frame it has had, even after a gap.
   claim every frame: Int {
@@ -97,28 +96,6 @@ pub fn FrameStore.receive(edit self, number: Int, row: Size, line: [u8], now: Si
       @has_received(frame, line_row)
         == (frame == number and (line_row == row or (old self).has_received(frame, line_row)))
     }
-  }
-
-  // The camera can't disturb the picture on show.
-  claim identical(@showing, old @showing) and @has_picture == old @has_picture
-  claim @counts.shown == old @counts.shown and @counts.repeated == old @counts.repeated
-
-  // A frame is begun when its number changes, and is only dropped when a later one replaces it.
-  spec is_new = old @number != number
-  spec is_next = if is_new { row == 0 } else { row == old @rows and not old @has_gap }
-  spec is_finished = is_next and row == (old @shape).height - 1
-  claim @counts.begun == old @counts.begun + Int(is_new)
-  claim @counts.dropped
-    == old @counts.dropped
-      + Int(is_new and (old self).is_partway())
-      + Int(is_finished and old @has_waiting)
-  claim @has_waiting == (old @has_waiting or is_finished)
-
-  // The frame that waits for the mixer is the last one that was finished.
-  claim if is_finished {
-    @waiting.top_line.index == @sent.size - @shape.height
-  } else {
-    identical(@waiting, old @waiting)
   }
 
   if @number != number {
@@ -185,6 +162,36 @@ pub fn FrameStore.fresh_since(self) -> Size? {
 }
 
 fn FrameStore.is_partway(self) -> Bool { @number is not none and @rows < @shape.height }
+
+// The rule for the arrival of a line, given the store as it was before.
+pub spec fn FrameStore.has_taken(self, line: SentLine, before: FrameStore) -> Bool {
+  is_new = not (before.number is some(number) and number == line.number)
+  is_next = if is_new { line.row == 0 } else { line.row == before.rows and not before.has_gap }
+  is_finished = is_next and line.row == @shape.height - 1
+  @shape == before.shape
+    and @sent == before.sent + [line]
+    and (@number is some(latest) and latest == line.number)
+    and @has_gap == not is_next
+    and (not is_next or @rows == line.row + 1)
+    // The camera can't disturb the picture on show.
+    and identical(@showing, before.showing)
+    and @has_picture == before.has_picture
+    and @counts.shown == before.counts.shown
+    and @counts.repeated == before.counts.repeated
+    // A frame is begun when its number changes, and is only dropped when a later one replaces it.
+    and @counts.begun == before.counts.begun + Int(is_new)
+    and @counts.dropped
+      == before.counts.dropped
+        + Int(is_new and before.is_partway())
+        + Int(is_finished and before.has_waiting)
+    // The frame that waits for the mixer is the last one that was finished.
+    and @has_waiting == (before.has_waiting or is_finished)
+    and if is_finished {
+      @waiting.top_line.index == @sent.size - @shape.height
+    } else {
+      identical(@waiting, before.waiting)
+    }
+}
 
 // The rule for the start of a picture, given the store as it was before.
 pub spec fn FrameStore.is_advanced(self, before: FrameStore) -> Bool {
