@@ -7,6 +7,8 @@ pub module
 
 must only panic explicitly
 
+part proofs/studio
+
 import ./src/caption { Caption, has_room, is_printable }
 import ./src/delay_line { DelayLine, is_faded }
 import ./src/frame_store { FrameStore, SentLine }
@@ -426,24 +428,33 @@ spec fn is_played(microphone: [i16], sound: [i16], before: DelayLine, after: Del
     }
 }
 
-proof fn pictures_have_equal_samples(setup: Setup, pictures: Int, lines: Int) {
-  require pictures >= 0, lines >= 0
-  claim setup.sample_at(pictures * setup.shape.height + lines)
-    == pictures * setup.samples_per_frame + setup.sample_at(lines)
+// Nobody is broadcast by a camera whose lamp is dark. If two studios differ only in what that
+// camera has sent, their programs are the same.
+pub proof fn a_dark_camera_is_never_on_air(a: Studio, b: Studio, camera: Size, x: Size, row: Size) {
+  require identical(b, Studio { ..a, stores: b.stores }), camera < a.setup.cameras
+  require every other, store in a.stores { other == camera or identical(store, b.stores[other]) }
+  require not a.is_lamp_lit(camera), not b.is_lamp_lit(camera), x < a.setup.shape.width
+  claim a.program_color(x, row) == b.program_color(x, row)
+
+  panel = a.scene.panel()
+  if not a.scene.has_pixel_from(:camera(camera)) {
+    scene.unseen_changes_nothing(
+      a.scene,
+      :camera(camera),
+      x,
+      row,
+      (a.source_color(panel.program, x, row), a.source_color(panel.preview, x, row)),
+      (b.source_color(panel.program, x, row), b.source_color(panel.preview, x, row)),
+    )
+  }
 }
 
-// A line's first sample is rounded down, so its distance from the top of a picture is rounded up.
-proof fn age_in_samples(setup: Setup, now: Int, shot_at: Int) {
-  spec height = setup.shape.height
-  spec frame = setup.samples_per_frame
+// A lit lamp is never a false alarm. In a dark church, a light in that camera would be broadcast.
+pub proof fn a_lit_camera_can_be_seen(studio: Studio, camera: Size) {
+  require camera < studio.setup.cameras, studio.is_lamp_lit(camera)
+  claim any row in 0..studio.setup.shape.height {
+    any x in 0..studio.setup.shape.width { studio.scene.lights_up(:camera(camera), x, row) }
+  }
 
-  require 0 <= shot_at <= now, now % height == 0
-
-  claim (min(now - shot_at, 3 * height) * frame).ceil_div(height)
-    == min(setup.sample_at(now) - setup.sample_at(shot_at), 3 * frame)
-
-  pictures_have_equal_samples(setup, now / height, 0)
-  prove ((now - shot_at) * frame).ceil_div(height)
-    == now / height * frame - setup.sample_at(shot_at)
-  prove (3 * height * frame).ceil_div(height) == 3 * frame
+  scene.seen_changes_something(studio.scene, :camera(camera))
 }

@@ -1,5 +1,7 @@
 // What the picture that's being scanned is made of. It's fixed at the top line, so the lamps are
 // right for the whole picture before any of it has gone out.
+part proofs/scene
+
 import ./caption { Caption }
 import ./panel { Panel, Source }
 import ./picture { Shape }
@@ -128,6 +130,14 @@ pub spec fn Scene.program_color(self, x: Int, row: Int, outgoing: Int, incoming:
 
 pub spec fn Scene.preview_color(self, x: Int, row: Int, incoming: Int) -> Int {
   if @panel().caption == :off { incoming } else { @caption().keyed(incoming, x, row) }
+}
+
+// Whether this pixel of the program changes when a source goes from black to white, while the
+// others are black.
+pub spec fn Scene.lights_up(self, source: Source, x: Int, row: Int) -> Bool {
+  outgoing = if @panel().program == source { 0xffff } else { 0 }
+  incoming = if @panel().preview == source { 0xffff } else { 0 }
+  @program_color(x, row, outgoing, incoming) != @program_color(x, row, 0, 0)
 }
 
 // The rule for the lamps, a pixel at a time.

@@ -1,0 +1,58 @@
+// Why the rule for the lamps agrees with the program's pixels.
+part of scene
+
+// A source that the lamp rule leaves out can change as it likes, and no pixel changes.
+pub proof fn unseen_changes_nothing(
+  scene: Scene,
+  source: Source,
+  x: Int,
+  row: Int,
+  before: (Int, Int),
+  after: (Int, Int),
+) {
+  require not scene.has_pixel_from(source), 0 <= x < scene.shape().width
+  require 0 <= before.0 <= 0xffff,
+    0 <= before.1 <= 0xffff,
+    0 <= after.0 <= 0xffff,
+    0 <= after.1 <= 0xffff
+  require scene.panel().program == source or before.0 == after.0
+  require scene.panel().preview == source or before.1 == after.1
+  claim scene.program_color(x, row, before.0, before.1)
+    == scene.program_color(x, row, after.0, after.1)
+
+  pixels.blend_ends(before.0, before.1)
+  pixels.blend_ends(after.0, after.1)
+}
+
+// Even the least weight shows, and shows through the caption's band.
+pub proof fn seen_changes_something(scene: Scene, source: Source) {
+  require scene.has_pixel_from(source)
+  claim any row in 0..scene.shape().height {
+    any x in 0..scene.shape().width { scene.lights_up(source, x, row) }
+  }
+
+  prove every row in 0..scene.shape().height {
+    every x in 0..scene.shape().width {
+      if scene.layers.is_uncovered(x, row)
+          and ((scene.panel().program == source
+              and share(scene.layers.line_mix(row), x, :outgoing) > 0)
+            or (scene.panel().preview == source
+              and share(scene.layers.line_mix(row), x, :incoming) > 0)) {
+        scene.lights_up(source, x, row)
+      }
+    }
+  } by {
+    white_shows(scene.layers.line_mix(row).weight_at(x))
+  }
+}
+
+proof fn white_shows(weight: Int) {
+  require 0 <= weight <= 32
+  claim blended(0, 0, weight) == 0 and is_light(blended(0xffff, 0xffff, weight))
+  claim weight == 0 or is_light(blended(0, 0xffff, weight))
+  claim weight == 32 or is_light(blended(0xffff, 0, weight))
+}
+
+spec fn is_light(color: Int) -> Bool {
+  color != 0 and blended(color, 0x0008, 16) != blended(0, 0x0008, 16)
+}
