@@ -4,6 +4,7 @@ pub module
 
 must only panic explicitly
 
+import ./src/pixels { color_at }
 import ./studio { Refusal, Setup, Studio }
 
 const million = 1_000_000
@@ -68,28 +69,49 @@ pub fn Simulation.run_frame(
   shoot: fn(Shot, edit [u8]),
 ) fails Refusal {
   require studio.setup == @setup, studio.row == 0, microphone.size == @setup.samples_per_frame
+  claim if succeeds {
+    has_pictures(@program, @preview, studio, @setup.shape.height)
+  }
 
   for row in 0..@setup.shape.height {
     invariant studio.setup == @setup and studio.row == row % @setup.shape.height
+    invariant has_pictures(@program, @preview, studio, row)
 
     for edit camera in @cameras {
+      invariant has_pictures(@program, @preview, studio, row)
+
       for _ in 0..camera.tick(@now) {
+        invariant has_pictures(@program, @preview, studio, row)
+
         shot = camera.next_shot(@setup.shape.height, @now)
         shoot(shot, edit @line)
         studio.receive_line(shot.camera, shot.frame, shot.row, @line)
       }
     }
 
-    (start, end) = (row * @line.size, (row + 1) * @line.size)
-    (first, last) = (@setup.samples_above(row), @setup.samples_above(row + 1))
-    studio.scan_line(
-      microphone[first..last],
-      edit @program[start..end],
-      edit @preview[start..end],
-      edit @sound[first..last],
-    )
-    @now += 1
+    @scan_line(edit studio, microphone)
   }
+}
+
+// Has the studio scan its next line into this picture and its sound.
+fn Simulation.scan_line(edit self, edit studio: Studio, microphone: [i16]) {
+  require studio.setup == @setup, microphone.size == @setup.samples_per_frame
+  claim @setup == old @setup and studio.setup == @setup
+  claim studio.row == (old studio.row + 1) % @setup.shape.height
+  claim if has_pictures(old @program, old @preview, old studio, old studio.row) {
+    has_pictures(@program, @preview, studio, old studio.row + 1)
+  }
+
+  row = studio.row
+  (start, end) = (row * @line.size, (row + 1) * @line.size)
+  (first, last) = (@setup.samples_above(row), @setup.samples_above(row + 1))
+  studio.scan_line(
+    microphone[first..last],
+    edit @program[start..end],
+    edit @preview[start..end],
+    edit @sound[first..last],
+  )
+  @now += 1
 }
 
 // Moves the camera's clock on by one of the studio's lines, and returns how many of its own are
@@ -117,4 +139,15 @@ fn Camera.next_shot(edit self, height: Size, now: Size) -> Shot {
   }
 
   shot
+}
+
+// Whether the top `rows` lines of these pictures are the studio's program and preview.
+spec fn has_pictures(program: [u8], preview: [u8], studio: Studio, rows: Int) -> Bool {
+  width = studio.setup.shape.width
+  every row in 0..rows {
+    every x in 0..width {
+      color_at(program, row * width + x) == studio.program_color(x, row)
+        and color_at(preview, row * width + x) == studio.preview_color(x, row)
+    }
+  }
 }

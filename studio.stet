@@ -162,6 +162,7 @@ pub fn Studio.receive_line(edit self, camera: Size, frame: Int, row: Size, line:
   }
 
   // A camera changes nothing but its own frame store.
+  claim @has_same_pictures(old self)
   claim identical(self, Studio { ..old self, stores: @stores })
   claim every other, store in @stores { other == camera or identical(store, (old @stores)[other]) }
 
@@ -254,6 +255,7 @@ pub fn Studio.scan_line(
     identical(self, Studio { ..old self, row: @row, now: @now, sound: @sound })
   }
 
+  claim if old @row > 0 { @has_same_pictures(old self) }
   claim if old @row > 0 or @setup.lip_sync == :steady { @sound.delay == old @sound.delay }
 
   // A new picture goes out with the sound that came in with its top line.
@@ -366,6 +368,15 @@ pub spec fn Studio.program_color(self, x: Int, row: Int) -> Int {
 
 pub spec fn Studio.preview_color(self, x: Int, row: Int) -> Int {
   @scene.preview_color(x, row, @source_color(@scene.panel().preview, x, row))
+}
+
+pub spec fn Studio.has_same_pictures(self, other: Studio) -> Bool {
+  every row in 0..@setup.shape.height {
+    every x in 0..@setup.shape.width {
+      @program_color(x, row) == other.program_color(x, row)
+        and @preview_color(x, row) == other.preview_color(x, row)
+    }
+  }
 }
 
 // A source's pixel, as its camera sent it. It's black if there's no frame.
