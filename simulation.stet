@@ -81,8 +81,6 @@ pub fn Simulation.run_frame(
       invariant has_pictures(@program, @preview, studio, row)
 
       for _ in 0..camera.tick(@now) {
-        invariant has_pictures(@program, @preview, studio, row)
-
         shot = camera.next_shot(@setup.shape.height, @now)
         shoot(shot, edit @line)
         studio.receive_line(shot.camera, shot.frame, shot.row, @line)

@@ -211,7 +211,6 @@ pub fn Studio.samples_in_line(self) -> Size {
   claim result == @setup.sample_at(@now + 1) - @setup.sample_at(@now)
 
   proof pictures_have_equal_samples(@setup, @now / @setup.shape.height, @row)
-  proof pictures_have_equal_samples(@setup, @now / @setup.shape.height, @row + 1)
   @setup.samples_above(@row + 1) - @setup.samples_above(@row)
 }
 

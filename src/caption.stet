@@ -111,8 +111,6 @@ simd fn key_band(letters: [u8], edit line: [u8]) {
 
   words = line.size / 8
   for word in 0..words {
-    invariant is_keyed(line, old line, letters, 4 * word)
-
     x = 4 * word
     store_word(edit line, x, key_word(load_word(line, x), load_word(letters, x)))
   }
@@ -144,10 +142,7 @@ inline fn key_word(behind: u64, letters: u64) -> u64 {
 inline fn key_pixel(behind: u16, letter: u16) -> u16 {
   claim if letter is 0 | 0xffff { result == in_band(behind, letter) }
 
-  word = key_word(behind, letter)
-  prove lane_of(word, 0) == u16.wrap(word)
-  prove lane_of(behind, 0) == behind and lane_of(letter, 0) == letter
-  u16.wrap(word)
+  u16.wrap(key_word(behind, letter))
 }
 
 // The part of the picture that a caption may use, measured in the font's dots. Each of those is a

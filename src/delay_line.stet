@@ -67,20 +67,6 @@ pub fn DelayLine.play(edit self, input: [i16], edit output: [i16]) {
 
   for at, sample in input {
     invariant @fade_left == max(old @fade_left - at, 0)
-    invariant every done in old @fade_left..at {
-      output[done] == (old self).heard(input, done - @delay)
-    }
-
-    invariant every done in 0..min(old @fade_left, at) {
-      is_faded(
-        output[done],
-        to: (old self).heard(input, done - @delay),
-        from: (old self).heard(input, done - @old_delay),
-        left: old @fade_left - done,
-        size: @fade_size,
-      )
-    }
-
     invariant every age in 0..@ring.size { @past(age) == (old self).heard(input, at - 1 - age) }
 
     @newest = if @newest + 1 < @ring.size { @newest + 1 } else { 0 }

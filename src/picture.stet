@@ -22,11 +22,7 @@ pub fn Picture.new(shape: Shape) -> Picture {
 pub fn Picture.line(self, row: Size) -> [u8] {
   require row < @shape.height
   claim result.size == @shape.line_size()
-  claim if is_stencil(@bytes) { is_stencil(result) } by {
-    prove every x in 0..@shape.width {
-      color_at(result, x) == color_at(@bytes, row * @shape.width + x)
-    }
-  }
+  claim if is_stencil(@bytes) { is_stencil(result) }
 
   start = row * @shape.line_size()
   @bytes[start..start + @shape.line_size()]

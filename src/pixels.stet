@@ -108,8 +108,6 @@ pub simd fn dissolve(from: [u8], to: [u8], weight: Weight, edit out: [u8]) {
   }
 
   for x in 4 * words..out.size / 2 {
-    invariant is_dissolved(out, from, to, weight, x)
-
     set_pixel(edit out, x, blend_pixel(pixel_at(from, x), pixel_at(to, x), weight))
   }
 }

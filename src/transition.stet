@@ -74,8 +74,6 @@ pub fn LineMix.render(self, outgoing: [u8], incoming: [u8], edit out: [u8]) {
   require outgoing.size == out.size, incoming.size == out.size, 2 * @end <= out.size
   claim every x in 0..out.size / 2 {
     color_at(out, x) == blended(color_at(outgoing, x), color_at(incoming, x), @weight_at(x))
-  } by {
-    pixels.blend_ends(color_at(outgoing, x), color_at(incoming, x))
   }
 
   (start, end) = (2 * @start, 2 * @end)
@@ -85,11 +83,6 @@ pub fn LineMix.render(self, outgoing: [u8], incoming: [u8], edit out: [u8]) {
     out[start..end].copy_from(incoming[start..end])
   } else {
     pixels.dissolve(outgoing[start..end], incoming[start..end], @weight, edit out[start..end])
-    prove every x in @start..@end {
-      color_at(out, x) == color_at(out[start..end], x - @start)
-        and color_at(outgoing, x) == color_at(outgoing[start..end], x - @start)
-        and color_at(incoming, x) == color_at(incoming[start..end], x - @start)
-    }
   }
 }
 
