@@ -279,3 +279,23 @@ test "the sound fades across a cut, over an eighth of a picture" {
   studio.scan_line([i16(0); 32], edit program, edit preview, edit sound)
   expect sound[..6] == [800, 600, 400, 200, 0, 0]
 }
+
+test "a pixel is RGB565, in two bytes with the low one first" {
+  expect [rgb(255, 0, 0), rgb(0, 255, 0), rgb(0, 0, 255)] == [red, green, blue]
+  expect rgb(0x10, 0x44, 0xa7) == 0x1234 and to_rgb(0x1234) == [16, 68, 164]
+
+  var line = [u8(1), 2, 3, 4, 5, 6]
+  set_pixel(edit line, 1, 0x1234)
+  expect line == [1, 2, 0x34, 0x12, 5, 6] and pixel_at(line, 2) == 0x0605
+}
+
+test "a refusal says what was wrong" {
+  (refusal, words) = each(
+    (Refusal.no_such_camera, "no camera"),
+    (Refusal.no_such_row, "below the bottom"),
+    (Refusal.wrong_line_size, "two bytes for each pixel"),
+    (Refusal.line_sent_twice, "already arrived"),
+  )
+
+  expect "{refusal}".contains(words)
+}

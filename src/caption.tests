@@ -85,6 +85,12 @@ test "text that can't be drawn is refused" {
   expect caption_of(1, 1, [""]) fails :too_large(CaptionRoom { columns: 0, lines: 0 })
 }
 
+test "a refusal names the character, or says how much room there is" {
+  expect "{CaptionError.unknown_character('é')}" == "the caption font has no character U+00e9"
+  expect "{CaptionError.too_large(CaptionRoom { columns: 26, lines: 11 })}"
+    == "a caption has room for 11 lines of 26 characters"
+}
+
 test "the picture shows through the band, and not through the letters" (color: u16, extra: u8) {
   width = 12 + extra % 8
   behind = List.filled_by(width, x => color +% u16(x * 999))
