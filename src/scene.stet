@@ -80,6 +80,10 @@ pub fn Scene.render(
 fn Layers.line_mix(self, row: Size) -> LineMix {
   require row < @shape.height
   claim result.end <= @shape.width
+  claim every x in 0..@shape.width {
+    result.weight_at(x)
+      == if @panel.transition is some(running) { running.weight_at(@shape, x, row) } else { 0 }
+  }
 
   if @panel.transition is some(transition) { transition.line_mix(@shape, row) } else { unmixed }
 }

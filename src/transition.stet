@@ -21,6 +21,7 @@ pub const unmixed = LineMix { start: 0, end: 0 }
 internal fn Transition.line_mix(self, shape: Shape, row: Size) -> LineMix {
   require row < shape.height
   claim result.end <= shape.width
+  claim every x in 0..shape.width { result.weight_at(x) == @weight_at(shape, x, row) }
 
   match @effect {
     :dissolve => LineMix { start: 0, end: shape.width, weight: @part_of(full_weight) }
@@ -30,7 +31,10 @@ internal fn Transition.line_mix(self, shape: Shape, row: Size) -> LineMix {
 
 fn Transition.wipe_line(self, wipe: Wipe, shape: Shape, row: Size) -> LineMix {
   require row < shape.height
-  claim result.end <= shape.width
+  claim result.end <= shape.width and result.weight == full_weight
+  claim every x in 0..shape.width {
+    (result.start <= x < result.end) == @is_open(wipe, shape, x, row)
+  }
 
   Shape { width, height } = shape
 
@@ -44,6 +48,13 @@ fn Transition.wipe_line(self, wipe: Wipe, shape: Shape, row: Size) -> LineMix {
     :iris => {
       radius = @part_of((width * width + height * height).isqrt())
       if rise >= radius { return unmixed }
+      prove every x in 0..width {
+        ((2 * x + 1 - width).abs() <= (radius * radius - rise * rise - 1).isqrt())
+          == ((2 * x + 1 - width) * (2 * x + 1 - width) + rise * rise < radius * radius)
+      } by {
+        within_root((2 * x + 1 - width).abs(), radius * radius - rise * rise - 1)
+      }
+
       centered(width, (radius * radius - rise * rise - 1).isqrt() + 1)
     }
   }
@@ -59,7 +70,7 @@ fn Transition.part_of(self, whole: Int) -> Int {
 
 // Opens the pixels whose centers are less than `reach` half pixels from the middle of the line.
 fn centered(width: Side, reach: Int) -> LineMix {
-  claim result.end <= width
+  claim result.end <= width and result.weight == full_weight
   claim every x in 0..width {
     (result.start <= x < result.end) == ((2 * x + 1 - width).abs() < reach)
   }
@@ -89,4 +100,28 @@ pub fn LineMix.render(self, outgoing: [u8], incoming: [u8], edit out: [u8]) {
 // The incoming source's weight in one pixel.
 pub spec fn LineMix.weight_at(self, x: Int) -> Int {
   if @start <= x < @end { @weight } else { 0 }
+}
+
+// The same, from the effect's geometry.
+pub spec fn Transition.weight_at(self, shape: Shape, x: Int, row: Int) -> Int {
+  :wipe(wipe) = @effect else return 32 * @done / @frames
+  if @is_open(wipe, shape, x, row) { 32 } else { 0 }
+}
+
+spec fn Transition.is_open(self, wipe: Wipe, shape: Shape, x: Int, row: Int) -> Bool {
+  Shape { width, height } = shape
+  (across, down) = ((2 * x + 1 - width).abs(), (2 * row + 1 - height).abs())
+  radius = (width * width + height * height).isqrt() * @done / @frames
+  match wipe {
+    :left_to_right => x < width * @done / @frames
+    :top_to_bottom => row < height * @done / @frames
+    :box => across < width * @done / @frames and down < height * @done / @frames
+    :diamond => across + down < (width + height) * @done / @frames
+    :iris => across * across + down * down < radius * radius
+  }
+}
+
+proof fn within_root(n: Int, square: Int) {
+  require n >= 0, 0 <= square < 1 << 40
+  claim (n <= square.isqrt()) == (n * n <= square)
 }
