@@ -116,6 +116,7 @@ simd fn key_band(letters: [u8], edit line: [u8]) {
   }
 
   for x in 4 * words..line.size / 2 {
+    // The line is keyed in place, so the pixels that are still to do have to be as they were.
     invariant is_keyed(line, old line, letters, x)
 
     set_pixel(edit line, x, key_pixel(pixel_at(line, x), pixel_at(letters, x)))

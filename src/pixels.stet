@@ -97,12 +97,12 @@ pub inline fn load_word(line: [u8], x: Size) -> u64 {
 // Writes the blend of two lines.
 pub simd fn dissolve(from: [u8], to: [u8], weight: Weight, edit out: [u8]) {
   require from.size == out.size, to.size == out.size
-  claim is_dissolved(out, from, to, weight, out.size / 2)
+  claim every x in 0..out.size / 2 {
+    color_at(out, x) == blended(color_at(from, x), color_at(to, x), weight)
+  }
 
   words = out.size / 8
   for word in 0..words {
-    invariant is_dissolved(out, from, to, weight, 4 * word)
-
     x = 4 * word
     store_word(edit out, x, blend_word(load_word(from, x), load_word(to, x), weight))
   }
@@ -137,12 +137,6 @@ spec fn mean(from: Int, to: Int, weight: Int) -> Int {
 
 // One of a word's four pixels.
 pub spec fn lane_of(word: u64, lane: Int) -> Int { level(word, 16 * lane, 0xffff) }
-
-spec fn is_dissolved(out: [u8], from: [u8], to: [u8], weight: Int, width: Int) -> Bool {
-  every x in 0..width {
-    color_at(out, x) == blended(color_at(from, x), color_at(to, x), weight)
-  }
-}
 
 // All of one pixel and none of the other is that pixel.
 pub proof fn blend_ends(from: Int, to: Int) {

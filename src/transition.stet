@@ -48,13 +48,6 @@ fn Transition.wipe_line(self, wipe: Wipe, shape: Shape, row: Size) -> LineMix {
     :iris => {
       radius = @part_of((width * width + height * height).isqrt())
       if rise >= radius { return unmixed }
-      prove every x in 0..width {
-        ((2 * x + 1 - width).abs() <= (radius * radius - rise * rise - 1).isqrt())
-          == ((2 * x + 1 - width) * (2 * x + 1 - width) + rise * rise < radius * radius)
-      } by {
-        within_root((2 * x + 1 - width).abs(), radius * radius - rise * rise - 1)
-      }
-
       centered(width, (radius * radius - rise * rise - 1).isqrt() + 1)
     }
   }
@@ -119,9 +112,4 @@ spec fn Transition.is_open(self, wipe: Wipe, shape: Shape, x: Int, row: Int) -> 
     :diamond => across + down < (width + height) * @done / @frames
     :iris => across * across + down * down < radius * radius
   }
-}
-
-proof fn within_root(n: Int, square: Int) {
-  require n >= 0, 0 <= square < 1 << 40
-  claim (n <= square.isqrt()) == (n * n <= square)
 }

@@ -41,18 +41,5 @@ pub proof fn seen_changes_something(scene: Scene, source: Source) {
         scene.lights_up(source, x, row)
       }
     }
-  } by {
-    white_shows(scene.layers.line_mix(row).weight_at(x))
   }
-}
-
-proof fn white_shows(weight: Int) {
-  require 0 <= weight <= 32
-  claim blended(0, 0, weight) == 0 and is_light(blended(0xffff, 0xffff, weight))
-  claim weight == 0 or is_light(blended(0, 0xffff, weight))
-  claim weight == 32 or is_light(blended(0xffff, 0, weight))
-}
-
-spec fn is_light(color: Int) -> Bool {
-  color != 0 and blended(color, 0x0008, 16) != blended(0, 0x0008, 16)
 }
