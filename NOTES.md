@@ -7,6 +7,7 @@
   heard in music, so `:steady` is offered too, which never skips but can be half a frame out.
 - **Does a camera "contribute" if it's selected but can't be seen?** We say no. Its lamp is dark
   until its first whole frame has arrived, and while a wipe or a caption's letters hide all of it.
+  Any weight in a dissolve counts, even one that rounds away between the colors that are there.
   The sound isn't tied to any camera, so it never lights a lamp.
 
 ## Rules that must always hold
@@ -22,7 +23,9 @@
   repeat before a camera's first whole frame.
 - A frame with a missing line counts as dropped when the camera's next frame begins. A frame of
   which no line arrives isn't counted as dropped, and only shows up as a repeat.
-- A line that has already arrived is refused, so that a caller who forgets to number frames is told.
+- A line of a camera's latest frame that has already arrived is refused, so that a caller who
+  forgets to number frames is told. A line that comes out of turn is accepted, but its frame is
+  dropped, even if the missing line comes later.
 - A camera that stops stays on its last frame, with its lamp lit if it's on air.
 - The last picture of a transition is all the incoming source, and the buses swap there. So an
   `:auto` of one frame is a cut.

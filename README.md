@@ -56,15 +56,36 @@ For something to watch, run `stet build demo/main.stet -o tmp/demo && tmp/demo`.
 An hour of captioned transitions among four 160 by 120 cameras takes about 2 seconds on one core (bench/main.stet).
 
 ## What's proved
-- A frame store only puts a frame on show if all its lines came with one frame number, and nothing that a camera sends changes the frame on show. The frames, the panel's settings and the caption that a picture uses don't change below its top line.
-- A lamp is lit exactly when its camera has a frame, and has some weight in a pixel of the program that no letter covers. That's about the weights and letters that the line pipeline is given. Drawing them is only tested.
-- Every frame that a camera begins is counted once, as shown or dropped, unless it's still arriving or waiting. Each picture counts once as shown or repeated for each camera that has a frame. One camera's lines never change another's counts.
-- Outside a fade, the sound is exactly the microphone's, `sound_delay()` samples late, and with `:steady` that delay never changes. Choosing a delay that matches the picture is only tested.
-- The four-pixel blend gives each channel the rounded, weighted mean of its own two levels.
-- `receive_line`, `scan_line`, `press` and `load_caption` never allocate, and a call that's refused changes nothing.
+The claims on a call are about one that returns.
+
+**Pictures**
+- Every pixel that `scan_line` gives out is made from the same pixel of the frames on show, by the transition's weight there and then the caption. A source with no frame is black. The weights are those of each wipe's shape, or of the dissolve, and a blend gives each channel the rounded, weighted mean of its own two levels.
+- A frame on show is, byte for byte, a full set of lines that its camera sent one after another, from the top down, with one frame number. The studio has only that number to go by, so two frames that share it can be joined if lost lines make them look like one.
+- The top line takes up each camera's newest whole frame, the buttons that have been pressed and the latest caption. Nothing changes the picture after that.
+- `Simulation.run_frame` leaves those same pixels in its `program` and `preview`. That's proved for the `shoot` functions in this package, and not for yours.
+
+**Lamps**
+- A lamp is lit exactly when its camera has a frame, and has some weight in a pixel of the program that no letter covers.
+- If a lamp is dark, the program doesn't depend on what that camera sent. If it's lit, the camera's going from black to white would change a pixel, with the other source black. Between closer colors, a small weight may round away.
+
+**Counts**
+- Every frame that a camera begins is counted once, as shown or dropped, unless it's still arriving or waiting. A frame is only dropped when a later one replaces it. Each picture counts once for each camera that has a frame: as shown if that's new, and otherwise as repeated. One camera's lines never change another's counts.
+
+**Sound**
+- Outside a fade, the sound is exactly the microphone's, `sound_delay()` samples late. A fade starts exactly when the delay changes, goes in even steps from the old delay to the new, and takes the first eighth of that picture.
+- With `:tracking`, when the camera that the sound follows has a new frame, the delay reaches back to the first sample of the line in which that frame began to arrive, up to three frames. Otherwise it stays as it was. The sound follows the outgoing camera if its lamp is lit, and otherwise the incoming one if its lamp is.
+- The delay starts at a frame and a half, and with `:steady` it never changes.
+
+**Calls**
+- `receive_line` accepts every line of the right size, camera and row, unless that line of the camera's latest frame has already arrived.
+- `press` accepts every button that doesn't name a missing camera, and changes the panel as that button says. An `:auto` of n frames that's left to run swaps the buses in its nth picture.
+- `load_caption` accepts exactly the text that's printable ASCII and fits. Drawing the text's letters is only tested.
+- A call that's refused changes nothing.
+- `receive_line`, `scan_line`, `press` and `load_caption` never allocate. Nor does `run_frame`, apart from whatever your `shoot` does.
 
 ## What's tested, or checked as it runs
-- The program, the preview, the lamps and the counts are compared with a slow model, under random clocks, lost lines and buttons. Another test lights each camera in turn, and sees whether the program changes.
-- Cameras and a microphone that record the time show that the sound is in step with the picture.
-- The wipes' shapes, the captions' layout and `Simulation` are only tested.
-- It panics if the caller passes `scan_line` or `run_frame` a buffer of the wrong size, gives a `Simulation` a studio or clocks that don't match its setup, or asks about a camera or a pixel that doesn't exist.
+- The program, the preview, the sound, the lamps and the counts are compared with a slow model, under random clocks, lost lines and buttons. Another test lights each camera in turn, and sees whether the program changes.
+- Turning a caption's text into letters and a band is only tested, against a plain layout at three sizes of letter.
+- Which lines a `Simulation` shoots and when, and the sound that it passes on, are only tested, against a studio that's run by hand. Cameras and a microphone that record the time show that its sound is in step with its picture, and that `:steady` is about half a frame out at most.
+- The helpers `rgb`, `to_rgb`, `pixel_at` and `set_pixel`, the getter `counts`, and which reason a refusal gives are only tested.
+- It panics if the caller passes `scan_line` or `run_frame` a buffer of the wrong size, gives a `Simulation` a studio or clocks that don't match its setup, calls `run_frame` partway down a picture, or asks about a camera or a pixel that doesn't exist.
