@@ -307,7 +307,14 @@ pub fn Studio.counts(self, camera: Size) -> Counts {
 fn Studio.begin_picture(edit self) {
   proved require @row == 0
   claim @setup == old @setup and @now == old @now and @row == 0 and @sound.is_retimed(old @sound)
-  claim if @setup.lip_sync == :steady { @sound.delay == old @sound.delay }
+  claim if @setup.lip_sync == :tracking
+      and @followed_camera() is some(camera)
+      and @stores[camera].fresh_since() is some(shot_at) {
+    @is_in_step(@now, shot_at)
+  } else {
+    @sound.delay == old @sound.delay
+  }
+
   claim every camera, store in @stores { store.is_advanced((old @stores)[camera]) }
   claim @panel == (old @panel).advanced() and @scene.panel() == @panel
   claim identical(@scene.caption(), (old self).latest_caption()) and not @has_new_caption
