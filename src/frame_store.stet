@@ -32,12 +32,13 @@ pub type FrameStore {
   waiting: Frame,
   showing: Frame,
 
-  // The number of the frame that the camera last sent a line of, and which of its lines have
-  // arrived. They're kept until one comes out of turn, and `rows` is how many that is.
+  // The number of the frame that the camera last sent a line of, and how many of that frame's
+  // lines, counting from the top, arrived before any gap. If there's been one, `has_arrived` says
+  // which lines have come since.
   number: Int? = none,
-  has_arrived: List<Bool>,
   rows: Size = 0,
   has_gap: Bool = false,
+  has_arrived: List<Bool>,
 
   has_waiting: Bool = false,
   pub readonly has_picture: Bool = false,
@@ -81,7 +82,7 @@ pub fn FrameStore.new(shape: Shape) -> FrameStore {
 pub fn FrameStore.has_received(self, number: Int, row: Size) -> Bool {
   require row < @shape.height
 
-  @number == number and @has_arrived[row]
+  @number == number and (row < @rows or (@has_gap and @has_arrived[row]))
 }
 
 // Takes one line of the camera's frame with this number, at the time `now`.
@@ -102,7 +103,6 @@ pub fn FrameStore.receive(edit self, number: Int, row: Size, line: [u8], now: Si
     if @is_partway() { @counts.dropped += 1 }
     @counts.begun += 1
     @number = number
-    @has_arrived.fill(false)
     @rows = 0
     @has_gap = false
     @arriving.began_at = now
@@ -110,12 +110,15 @@ pub fn FrameStore.receive(edit self, number: Int, row: Size, line: [u8], now: Si
   }
 
   @sent = proof_only(@sent + [SentLine { number, row, bytes: line, time: now }])
-  @has_arrived[row] = true
 
   // A line has been lost. The buffer still has an older frame's line in its place, so this frame
   // can't be finished, and is counted as dropped when the next one begins.
-  if row != @rows { @has_gap = true }
-  if @has_gap { return }
+  if @has_gap or row != @rows {
+    if not @has_gap { @has_arrived.fill(false) }
+    @has_gap = true
+    @has_arrived[row] = true
+    return
+  }
 
   @arriving.picture.set_line(row, line)
   @rows += 1
