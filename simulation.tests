@@ -168,3 +168,15 @@ test "a simulation gives the pictures and sound of a studio that's run by hand" 
     for camera in 0..2 { expect mixer.counts(camera) == by_hand.counts(camera) }
   }
 }
+
+test "a camera that draws nothing doesn't broadcast what another camera sees" {
+  var (mixer, simulation) = rig([CameraClock {}, CameraClock {}])
+  for _ in 0..3 {
+    simulation.run_frame(edit mixer, [i16(0); samples_per_frame], (shot, edit line) => {
+      if shot.camera == 1 { set_pixel(edit line, 0, 0xffff) }
+    })
+  }
+
+  expect not mixer.is_lamp_lit(1)
+  expect simulation.program == List.filled(2 * height, u8(0))
+}
