@@ -180,3 +180,35 @@ test "a camera that draws nothing doesn't broadcast what another camera sees" {
   expect not mixer.is_lamp_lit(1)
   expect simulation.program == List.filled(2 * height, u8(0))
 }
+
+test "whichever pixels are drawn, each shot is what its own call of shoot drew, on black" (
+  drifts: [WideDrift; 2],
+  is_drawn: [Bool; 11],
+) {
+  setup = Setup { shape: Shape { width: 3, height }, cameras: 2, samples_per_frame: 0 }
+  clocks = List.filled_by(2, i => CameraClock { drift_ppm: drifts[i] })
+  var mixer = Studio.new(setup), simulation = Simulation.new(setup, clocks)
+  mixer.press(:program(:camera(0)))
+  mixer.press(:preview(:camera(1)))
+  var on_black = copy mixer, expected = copy simulation
+  for _ in 0..6 {
+    simulation.run_frame(edit mixer, [], (shot, edit line) => sketch(shot, is_drawn, edit line))
+    expected.run_frame(edit on_black, [], (shot, edit line) => {
+      line.fill(0)
+      sketch(shot, is_drawn, edit line)
+    })
+
+    expect simulation.program == expected.program and simulation.preview == expected.preview
+  }
+}
+
+// Draws only some of the test card's pixels, and different ones in each shot.
+fn sketch(shot: Shot, is_drawn: [Bool; 11], edit line: [u8]) {
+  var card = copy line
+  test_card(shot, edit card)
+  for x in 0..line.size / 2 {
+    if is_drawn[(5 * shot.camera + 3 * shot.frame + shot.row + x) % 11] {
+      set_pixel(edit line, x, pixel_at(card, x))
+    }
+  }
+}
