@@ -37,7 +37,7 @@ fn main() {
 For something to watch, run `stet build demo/main.stet -o tmp/demo && tmp/demo`. It rehearses twelve seconds of a service with three cameras, and writes tmp/rehearsal.y4m (40 MB) and tmp/rehearsal.wav.
 
 ## The calls
-`Simulation` is optional. With clocks of your own, call `receive_line` and `scan_line` in whatever order the lines fall due.
+A `Simulation` calls your `shoot` function for each line that a camera owes, with a black line to draw on. It's optional. With clocks of your own, call `receive_line` and `scan_line` in whatever order the lines fall due.
 
 | `Studio` call | What it does |
 |-|-|

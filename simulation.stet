@@ -60,8 +60,8 @@ pub fn Simulation.new(setup: Setup, clocks: [CameraClock]) -> Simulation {
   }
 }
 
-// Makes one picture and its sound. Whenever a camera's line falls due, `shoot` has to fill in all
-// of its pixels. This only fails if something else has been sending lines to the same studio.
+// Makes one picture and its sound. Whenever a camera's line falls due, `shoot` is given a black
+// line to draw it on. This only fails if something else has been sending lines to the same studio.
 pub fn Simulation.run_frame(
   edit self,
   edit studio: Studio,
@@ -82,6 +82,7 @@ pub fn Simulation.run_frame(
 
       for _ in 0..camera.tick(@now) {
         shot = camera.next_shot(@setup.shape.height, @now)
+        @line.fill(0)
         shoot(shot, edit @line)
         studio.receive_line(shot.camera, shot.frame, shot.row, @line)
       }
