@@ -212,3 +212,13 @@ fn sketch(shot: Shot, is_drawn: [Bool; 11], edit line: [u8]) {
     }
   }
 }
+
+test "a simulation carries on after a slide has been sent to its camera by hand" {
+  var (mixer, simulation) = rig([CameraClock { switch_on: 2 }])
+  for row in 0..height { mixer.receive_line(0, 0, row, [0xff, 0xff]) }
+  simulation.film_a_clock(edit mixer)
+  expect simulation.program == List.filled(2 * height, u8(0xff))
+
+  for _ in 0..2 { simulation.film_a_clock(edit mixer) }
+  expect pixel_at(simulation.program, 0) == 2 * samples_per_line + 1
+}
