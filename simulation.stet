@@ -69,9 +69,10 @@ pub fn Simulation.run_frame(
   shoot: fn(Shot, edit [u8]),
 ) fails Refusal {
   require studio.setup == @setup, studio.row == 0, microphone.size == @setup.samples_per_frame
-  claim if succeeds {
-    has_pictures(@program, @preview, studio, @setup.shape.height)
-  }
+
+  // It always makes a whole picture, and leaves the studio ready for the next.
+  claim has_pictures(@program, @preview, studio, @setup.shape.height)
+  claim studio.row == 0 and studio.setup == @setup
 
   for row in 0..@setup.shape.height {
     invariant studio.setup == @setup and studio.row == row % @setup.shape.height
