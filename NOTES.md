@@ -26,6 +26,8 @@
 - A line of a camera's latest frame that has already arrived is refused, so that a caller who
   forgets to number frames is told. A line that comes out of turn is accepted, but its frame is
   dropped, even if the missing line comes later.
+- A Simulation can use a studio that has had other frames. If a frame is sent by hand while the
+  simulated camera is partway through one, that one is dropped, and the camera carries on.
 - A camera that stops stays on its last frame, with its lamp lit if it's on air.
 - The last picture of a transition is all the incoming source, and the buses swap there. So an
   `:auto` of one frame is a cut.

@@ -42,6 +42,7 @@ A `Simulation` calls your `shoot` function for each line that a camera owes, wit
 | `Studio` call | What it does |
 |-|-|
 | `receive_line(camera, frame, row, line)` | Takes a camera's line. A frame's lines come from the top down, and share a number that differs from the last frame's. That number is how the studio tells frames apart. |
+| `next_frame_number(camera)` | Returns a number for its next frame, which is one more than the last. |
 | `scan_line(microphone, edit program, edit preview, edit sound)` | Makes the next line of each output, with `samples_in_line()` samples of mono sound. |
 | `press(button)` | `:program(source)`, `:preview(source)`, `:cut`, `:auto(effect, frames)` or `:caption(mode)`. `panel` has the result. |
 | `load_caption(lines)` | Sets the caption's text, in printable ASCII. At 160 by 120, a line holds 26 characters. |
@@ -62,7 +63,7 @@ The claims on a call are about one that returns.
 - Every pixel that `scan_line` gives out is made from the same pixel of the frames on show, by the transition's weight there and then the caption. A source with no frame is black. The weights are those of each wipe's shape, or of the dissolve, and a blend gives each channel the rounded, weighted mean of its own two levels.
 - A frame on show is, byte for byte, a full set of lines that its camera sent one after another, from the top down, with one frame number. The studio has only that number to go by, so two frames that share it can be joined if lost lines make them look like one.
 - The top line takes up each camera's newest whole frame, the buttons that have been pressed and the latest caption. Nothing changes the picture after that.
-- `Simulation.run_frame` leaves those same pixels in its `program` and `preview`. That's proved for the `shoot` functions in this package, and not for yours.
+- `Simulation.run_frame` leaves those same pixels in its `program` and `preview`, and always finishes the picture. That's proved for the `shoot` functions in this package, and not for yours.
 
 **Lamps**
 - A lamp is lit exactly when its camera has a frame, and has some weight in a pixel of the program that no letter covers.
@@ -87,5 +88,5 @@ The claims on a call are about one that returns.
 - The program, the preview, the sound, the lamps and the counts are compared with a slow model, under random clocks, lost lines and buttons. Another test lights each camera in turn, and sees whether the program changes.
 - Turning a caption's text into letters and a band is only tested, against a plain layout at three sizes of letter.
 - Which lines a `Simulation` shoots and when, and the sound that it passes on, are only tested, against a studio that's run by hand. Cameras and a microphone that record the time show that its sound is in step with its picture, and that `:steady` is about half a frame out at most.
-- The helpers `rgb`, `to_rgb`, `pixel_at` and `set_pixel`, the getter `counts`, and which reason a refusal gives are only tested.
-- It panics if the caller passes `scan_line` or `run_frame` a buffer of the wrong size, gives a `Simulation` a studio or clocks that don't match its setup, calls `run_frame` partway down a picture, or asks about a camera or a pixel that doesn't exist.
+- The helpers `rgb`, `to_rgb`, `pixel_at` and `set_pixel`, the getters `counts` and `next_frame_number`, and which reason a refusal gives are only tested.
+- It panics if the caller passes `scan_line` or `run_frame` a buffer of the wrong size, gives a `Simulation` a studio or clocks that don't match its setup, calls `run_frame` partway down a picture, asks about a camera or a pixel that doesn't exist, or needs a frame number after the largest Int.

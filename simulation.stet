@@ -5,7 +5,7 @@ pub module
 must only panic explicitly
 
 import ./src/pixels { color_at }
-import ./studio { Refusal, Setup, Studio }
+import ./studio { Setup, Studio }
 
 const million = 1_000_000
 
@@ -25,8 +25,12 @@ pub data Shot {
   began_at: Size = 0,  // When this frame's top line was shot, in the studio's lines.
 }
 
-// `phase` is how far the camera is toward its next line, in millionths.
-type Camera { clock: CameraClock, next: Shot, phase: Size = 0 } where phase < million
+type Camera {
+  clock: CameraClock,
+  next: Shot,
+  phase: Size = 0,  // How far the camera is toward its next line, in millionths.
+  number: Int = 0,  // The number that the studio knows the camera's latest frame by.
+} where phase < million
 
 pub type Simulation {
   pub readonly setup: Setup,
@@ -61,13 +65,13 @@ pub fn Simulation.new(setup: Setup, clocks: [CameraClock]) -> Simulation {
 }
 
 // Makes one picture and its sound. Whenever a camera's line falls due, `shoot` is given a black
-// line to draw it on. This only fails if something else has been sending lines to the same studio.
+// line to draw it on.
 pub fn Simulation.run_frame(
   edit self,
   edit studio: Studio,
   microphone: [i16],
   shoot: fn(Shot, edit [u8]),
-) fails Refusal {
+) {
   require studio.setup == @setup, studio.row == 0, microphone.size == @setup.samples_per_frame
 
   // It always makes a whole picture, and leaves the studio ready for the next.
@@ -85,7 +89,7 @@ pub fn Simulation.run_frame(
         shot = camera.next_shot(@setup.shape.height, @now)
         @line.fill(0)
         shoot(shot, edit @line)
-        studio.receive_line(shot.camera, shot.frame, shot.row, @line)
+        camera.send(edit studio, shot, @line)
       }
     }
 
@@ -139,6 +143,19 @@ fn Camera.next_shot(edit self, height: Size, now: Size) -> Shot {
   }
 
   shot
+}
+
+// The studio may have had other frames for this camera, sent by hand or by another simulation. So
+// each frame takes its number from the studio, and loses any line that one of those has replaced.
+fn Camera.send(edit self, edit studio: Studio, shot: Shot, line: [u8]) {
+  if shot.camera >= studio.setup.cameras { panic("the studio has the same cameras") }
+  if shot.row == 0 { @number = studio.next_frame_number(shot.camera) }
+  studio.receive_line(shot.camera, @number, shot.row, line) catch refusal {
+    match refusal {
+      :line_sent_twice => {}
+      :no_such_camera | :no_such_row | :wrong_line_size => panic("the studio has the same setup")
+    }
+  }
 }
 
 // Whether the top `rows` lines of these pictures are the studio's program and preview.

@@ -222,3 +222,36 @@ test "a simulation carries on after a slide has been sent to its camera by hand"
   for _ in 0..2 { simulation.film_a_clock(edit mixer) }
   expect pixel_at(simulation.program, 0) == 2 * samples_per_line + 1
 }
+
+type Interruption = new_simulation(Lag) | lines_by_hand(Lag) | rest_of_frame_by_hand
+
+test "a simulation is back on air soon after anything else has fed its camera" (
+  interruptions: [Interruption?; 8],
+  lag: Lag,
+) {
+  var (mixer, simulation) = rig([CameraClock { switch_on: lag }])
+  for interruption in interruptions {
+    simulation.film_a_clock(edit mixer)
+    number = mixer.next_frame_number(0)
+    match interruption else continue {
+      :new_simulation(switch_on) => {
+        simulation = Simulation.new(mixer.setup, [CameraClock { switch_on }])
+      }
+      :lines_by_hand(last) => for row in 0..=last { mixer.receive_line(0, number, row, [0, 0]) }
+      :rest_of_frame_by_hand => {
+        row = simulation.cameras[0].next.row
+        if row > 0 {
+          for lower in row..height { mixer.receive_line(0, number - 1, lower, [0, 0]) }
+        }
+      }
+    }
+  }
+
+  // The picture is the last frame whose bottom line was shot by the time of the picture's top line.
+  for _ in 0..3 { simulation.film_a_clock(edit mixer) }
+  latest = simulation.now - height - (height - 1)
+  shot_at = latest - (latest - simulation.cameras[0].clock.switch_on) % height
+  for row in 0..height {
+    expect pixel_at(simulation.program, row) == shot_at * samples_per_line + 1
+  }
+}

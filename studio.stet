@@ -173,6 +173,14 @@ pub fn Studio.receive_line(edit self, camera: Size, frame: Int, row: Size, line:
   @stores[camera].receive(frame, row, line, @now)
 }
 
+// Returns one more than the number of this camera's last frame, or 0 if it hasn't sent any.
+pub fn Studio.next_frame_number(self, camera: Size) -> Int {
+  require camera < @setup.cameras
+
+  last = @stores[camera].number else return 0
+  last.checked_add(1) else panic("the camera's last frame had the highest number that there is")
+}
+
 // Presses a button, which acts on the next picture to begin.
 pub fn Studio.press(edit self, button: Button) fails Refusal {
   claim never allocates

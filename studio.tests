@@ -299,3 +299,9 @@ test "a refusal says what was wrong" {
 
   expect "{refusal}".contains(words)
 }
+
+test "each camera's next frame number follows the last one that it sent" {
+  var studio = ready_studio(1, 2)
+  studio.receive_line(1, 41, 1, [0, 0])
+  expect List.filled_by(3, camera => studio.next_frame_number(camera)) == [1, 42, 0]
+}

@@ -35,7 +35,7 @@ pub type FrameStore {
   // The number of the frame that the camera last sent a line of, and how many of that frame's
   // lines, counting from the top, arrived before any gap. If there's been one, `has_arrived` says
   // which lines have come since.
-  number: Int? = none,
+  pub readonly number: Int? = none,
   rows: Size = 0,
   has_gap: Bool = false,
   has_arrived: List<Bool>,
