@@ -305,3 +305,34 @@ test "each camera's next frame number follows the last one that it sent" {
   studio.receive_line(1, 41, 1, [0, 0])
   expect List.filled_by(3, camera => studio.next_frame_number(camera)) == [1, 42, 0]
 }
+
+test "a line that comes after the next frame has begun doesn't cost that frame too" {
+  var studio = ready_studio(1, 2)
+  _ = studio.scan()
+  studio.receive_line(0, 1, 0, line_of([blue]))
+  studio.receive_line(0, 2, 0, line_of([white]))
+  studio.receive_line(0, 1, 1, line_of([blue])) catch _ {}
+  studio.receive_line(0, 2, 1, line_of([white]))
+  expect studio.scan().program == [white, white]
+  expect studio.counts(0) == Counts { begun: 3, shown: 2, dropped: 1 }
+}
+
+test "an old frame that's sent again isn't shown again" {
+  var studio = ready_studio(1, 2)
+  _ = studio.scan()
+  studio.send(0, 1, blue)
+  _ = studio.scan()
+  studio.send(0, 0, red) catch _ {}
+  expect studio.scan().program == [blue, blue]
+  expect studio.counts(0) == Counts { begun: 2, shown: 2, repeated: 1 }
+}
+
+test "a camera whose numbers wrap around is refused before a dropout can join two frames" {
+  var studio = ready_studio(1, 2)
+  studio.send(0, 1, green)
+
+  // Its numbers go 0, 1, 0, 1, 0, and the signal is lost from one 0 to the next.
+  studio.receive_line(0, 0, 0, line_of([blue])) catch _ {}
+  studio.receive_line(0, 0, 1, line_of([white])) catch _ {}
+  expect studio.scan().program == [green, green]
+}
