@@ -63,8 +63,14 @@ pub type FrameStore {
   claim if @has_picture { @showing.holds(@sent, @shape.height) }
   claim if not @has_picture { @showing.picture.is_black() }
 
+  // The pictures never go back to an earlier frame.
+  claim if @has_waiting and @has_picture {
+    @sent[@showing.top_line.index].number < @sent[@waiting.top_line.index].number
+  }
+
   // Every frame is accounted for, once.
   claim @counts.begun == @counts.shown + @counts.dropped + Int(@has_waiting) + Int(@is_partway())
+  claim @counts.begun == frames_in(@sent)
 
 pub fn FrameStore.new(shape: Shape) -> FrameStore {
   claim result.shape == shape and result.counts == Counts {} and not result.has_picture
@@ -227,6 +233,13 @@ pub spec fn FrameStore.frame_on_show(self) -> [SentLine] {
 pub spec fn is_one_frame(lines: [SentLine], shape: Shape) -> Bool {
   lines.size == shape.height
     and every row, line in lines { line.row == row and line.number == lines[0].number }
+}
+
+// How many different frames these lines are from, in whatever order they came.
+spec fn frames_in(lines: [SentLine]) -> Int {
+  last = lines.last() else return 0
+  earlier = lines[..lines.size - 1]
+  frames_in(earlier) + Int(every line in earlier { line.number != last.number })
 }
 
 // Whether the top `rows` lines of the buffer are, byte for byte, the top of one frame that was
