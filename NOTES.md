@@ -9,6 +9,9 @@
   until its first whole frame has arrived, and while a wipe or a caption's letters hide all of it.
   Any weight in a dissolve counts, even one that rounds away between the colors that are there.
   The sound isn't tied to any camera, so it never lights a lamp.
+- **May a camera's frame numbers go back?** We say no, and refuse its lines until they're higher
+  again, since a lower number can't be told from a late line. So the caller has to renumber a camera
+  that restarts, or whose count wraps around. The alternative is a call that announces a restart.
 
 ## Rules that must always hold
 1. No picture, on the program or the preview, has parts of two frames from the same camera.
@@ -25,7 +28,8 @@
   which no line arrives isn't counted as dropped, and only shows up as a repeat.
 - A line of a camera's latest frame that has already arrived is refused, so that a caller who
   forgets to number frames is told. A line that comes out of turn is accepted, but its frame is
-  dropped, even if the missing line comes later.
+  dropped, even if the missing line comes later. Once the next frame has begun, that line is
+  refused, and changes no count.
 - A Simulation can use a studio that has had other frames. If a frame is sent by hand while the
   simulated camera is partway through one, that one is dropped, and the camera carries on.
 - A camera that stops stays on its last frame, with its lamp lit if it's on air.

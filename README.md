@@ -41,7 +41,7 @@ A `Simulation` calls your `shoot` function for each line that a camera owes, wit
 
 | `Studio` call | What it does |
 |-|-|
-| `receive_line(camera, frame, row, line)` | Takes a camera's line. A frame's lines come from the top down, and share a number that differs from the last frame's. That number is how the studio tells frames apart. |
+| `receive_line(camera, frame, row, line)` | Takes a camera's line. A frame's lines come from the top down, and share a number that's higher than the last frame's. A line with a lower number is refused. So if a camera's own count wraps around or starts again, number its frames with `next_frame_number`. |
 | `next_frame_number(camera)` | Returns a number for its next frame, which is one more than the last. |
 | `scan_line(microphone, edit program, edit preview, edit sound)` | Makes the next line of each output, with `samples_in_line()` samples of mono sound. |
 | `press(button)` | `:program(source)`, `:preview(source)`, `:cut`, `:auto(effect, frames)` or `:caption(mode)`. `panel` has the result. |
@@ -61,7 +61,7 @@ The claims on a call are about one that returns.
 
 **Pictures**
 - Every pixel that `scan_line` gives out is made from the same pixel of the frames on show, by the transition's weight there and then the caption. A source with no frame is black. The weights are those of each wipe's shape, or of the dissolve, and a blend gives each channel the rounded, weighted mean of its own two levels.
-- A frame on show is, byte for byte, a full set of lines that its camera sent one after another, from the top down, with one frame number. The studio has only that number to go by, so two frames that share it can be joined if lost lines make them look like one.
+- A frame on show is, byte for byte, a full set of lines that its camera sent one after another, from the top down, with one frame number. Each new frame on show has a higher number than the last. The studio has only those numbers to go by, so if you give two frames in a row the same one, lost lines can make them look like one frame.
 - The top line takes up each camera's newest whole frame, the buttons that have been pressed and the latest caption. Nothing changes the picture after that.
 - `Simulation.run_frame` leaves those same pixels in its `program` and `preview`, and always finishes the picture. That's proved for the `shoot` functions in this package, and not for yours.
 
@@ -70,7 +70,7 @@ The claims on a call are about one that returns.
 - If a lamp is dark, the program doesn't depend on what that camera sent. If it's lit, the camera's going from black to white would change a pixel, with the other source black. Between closer colors, a small weight may round away.
 
 **Counts**
-- Every frame that a camera begins is counted once, as shown or dropped, unless it's still arriving or waiting. A frame is only dropped when a later one replaces it. Each picture counts once for each camera that has a frame: as shown if that's new, and otherwise as repeated. One camera's lines never change another's counts.
+- Every frame of which a line is accepted is counted once, as shown or dropped, unless it's still arriving or waiting. A frame is only dropped when a later one replaces it. Each picture counts once for each camera that has a frame: as shown if that's new, and otherwise as repeated. One camera's lines never change another's counts.
 
 **Sound**
 - Outside a fade, the sound is exactly the microphone's, `sound_delay()` samples late. A fade starts exactly when the delay changes, goes in even steps from the old delay to the new, and takes the first eighth of that picture.
@@ -78,7 +78,7 @@ The claims on a call are about one that returns.
 - The delay starts at a frame and a half, and with `:steady` it never changes.
 
 **Calls**
-- `receive_line` accepts every line of the right size, camera and row, unless that line of the camera's latest frame has already arrived.
+- `receive_line` accepts every line of the right size, camera and row, unless that line has already arrived, or a frame with a higher number has begun.
 - `press` accepts every button that doesn't name a missing camera, and changes the panel as that button says. An `:auto` of n frames that's left to run swaps the buses in its nth picture.
 - `load_caption` accepts exactly the text that's printable ASCII and fits. Drawing the text's letters is only tested.
 - A call that's refused changes nothing.

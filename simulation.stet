@@ -152,7 +152,7 @@ fn Camera.send(edit self, edit studio: Studio, shot: Shot, line: [u8]) {
   if shot.row == 0 { @number = studio.next_frame_number(shot.camera) }
   studio.receive_line(shot.camera, @number, shot.row, line) catch refusal {
     match refusal {
-      :line_sent_twice => {}
+      :line_sent_twice | :frame_too_old => {}
       :no_such_camera | :no_such_row | :wrong_line_size => panic("the studio has the same setup")
     }
   }

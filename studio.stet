@@ -77,7 +77,7 @@ pub fn Setup.samples_above(self, row: Size) -> Size {
 }
 
 // A call that's refused changes nothing.
-pub type Refusal = no_such_camera | no_such_row | wrong_line_size | line_sent_twice
+pub type Refusal = no_such_camera | no_such_row | wrong_line_size | line_sent_twice | frame_too_old
 
 Refusal is Shown {
   fn text(self) -> Text {
@@ -85,7 +85,8 @@ Refusal is Shown {
       :no_such_camera => "the studio has no camera with that number"
       :no_such_row => "the row is below the bottom of the picture"
       :wrong_line_size => "a line needs two bytes for each pixel of the picture's width"
-      :line_sent_twice => "that line has already arrived, and a new frame needs a new number"
+      :line_sent_twice => "that line has already arrived, and a new frame needs a higher number"
+      :frame_too_old => "a frame with a higher number has already begun"
     }
   }
 }
@@ -142,7 +143,7 @@ pub fn Studio.new(setup: Setup) -> Studio {
 }
 
 // Takes one line from a camera. A frame's lines come from the top down, and share a number that
-// differs from the last frame's. If any of them is missing, the frame is dropped.
+// is higher than the last frame's. If any of them is missing, the frame is dropped.
 pub fn Studio.receive_line(edit self, camera: Size, frame: Int, row: Size, line: [u8])
     fails Refusal {
   claim never allocates
@@ -152,6 +153,7 @@ pub fn Studio.receive_line(edit self, camera: Size, frame: Int, row: Size, line:
     == (camera < @setup.cameras
       and row < @setup.shape.height
       and line.size == @setup.shape.line_size()
+      and not (old @stores)[camera].has_passed(frame)
       and not (old @stores)[camera].has_received(frame, row))
 
   claim if succeeds {
@@ -169,6 +171,7 @@ pub fn Studio.receive_line(edit self, camera: Size, frame: Int, row: Size, line:
   if camera >= @setup.cameras { fail Refusal.no_such_camera }
   if row >= @setup.shape.height { fail Refusal.no_such_row }
   if line.size != @setup.shape.line_size() { fail Refusal.wrong_line_size }
+  if @stores[camera].has_passed(frame) { fail Refusal.frame_too_old }
   if @stores[camera].has_received(frame, row) { fail Refusal.line_sent_twice }
   @stores[camera].receive(frame, row, line, @now)
 }

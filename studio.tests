@@ -295,6 +295,7 @@ test "a refusal says what was wrong" {
     (Refusal.no_such_row, "below the bottom"),
     (Refusal.wrong_line_size, "two bytes for each pixel"),
     (Refusal.line_sent_twice, "already arrived"),
+    (Refusal.frame_too_old, "already begun"),
   )
 
   expect "{refusal}".contains(words)
@@ -311,7 +312,7 @@ test "a line that comes after the next frame has begun doesn't cost that frame t
   _ = studio.scan()
   studio.receive_line(0, 1, 0, line_of([blue]))
   studio.receive_line(0, 2, 0, line_of([white]))
-  studio.receive_line(0, 1, 1, line_of([blue])) catch _ {}
+  expect studio.receive_line(0, 1, 1, line_of([blue])) fails :frame_too_old
   studio.receive_line(0, 2, 1, line_of([white]))
   expect studio.scan().program == [white, white]
   expect studio.counts(0) == Counts { begun: 3, shown: 2, dropped: 1 }
@@ -322,7 +323,7 @@ test "an old frame that's sent again isn't shown again" {
   _ = studio.scan()
   studio.send(0, 1, blue)
   _ = studio.scan()
-  studio.send(0, 0, red) catch _ {}
+  expect studio.send(0, 0, red) fails :frame_too_old
   expect studio.scan().program == [blue, blue]
   expect studio.counts(0) == Counts { begun: 2, shown: 2, repeated: 1 }
 }
@@ -332,7 +333,15 @@ test "a camera whose numbers wrap around is refused before a dropout can join tw
   studio.send(0, 1, green)
 
   // Its numbers go 0, 1, 0, 1, 0, and the signal is lost from one 0 to the next.
-  studio.receive_line(0, 0, 0, line_of([blue])) catch _ {}
-  studio.receive_line(0, 0, 1, line_of([white])) catch _ {}
+  expect studio.receive_line(0, 0, 0, line_of([blue])) fails :frame_too_old
+  expect studio.receive_line(0, 0, 1, line_of([white])) fails :frame_too_old
   expect studio.scan().program == [green, green]
+}
+
+test "a camera that starts counting again can carry on from the next frame number" {
+  var studio = ready_studio(1, 2)
+  studio.send(0, 500, green)
+  expect studio.send(0, 0, blue) fails :frame_too_old
+  studio.send(0, studio.next_frame_number(0), blue)
+  expect studio.scan().program == [blue, blue]
 }

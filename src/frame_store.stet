@@ -51,6 +51,14 @@ pub type FrameStore {
   claim @showing.picture.shape == @shape
   claim @rows <= @shape.height and if @number is none { @rows == 0 }
   claim @has_arrived.size == @shape.height
+  claim if @number is some(latest) {
+    @sent.size > 0
+      and @sent[@sent.size - 1].number == latest
+      and every line in @sent { line.number <= latest }
+  } else {
+    @sent.size == 0
+  }
+
   claim if @number is some(number) and @rows < @shape.height and not @has_gap {
     @rows > 0
       and @arriving.top_line.index + @rows == @sent.size
@@ -64,8 +72,10 @@ pub type FrameStore {
   claim if not @has_picture { @showing.picture.is_black() }
 
   // The pictures never go back to an earlier frame.
-  claim if @has_waiting and @has_picture {
-    @sent[@showing.top_line.index].number < @sent[@waiting.top_line.index].number
+  claim if @has_waiting and @has_picture { @showing.number(@sent) < @waiting.number(@sent) }
+  claim if @number is some(latest) and @rows < @shape.height {
+    (if @has_waiting { @waiting.number(@sent) < latest })
+      and (if @has_picture { @showing.number(@sent) < latest })
   }
 
   // Every frame is accounted for, once.
@@ -91,9 +101,17 @@ pub fn FrameStore.has_received(self, number: Int, row: Size) -> Bool {
   @number == number and (row < @rows or (@has_gap and @has_arrived[row]))
 }
 
+// Whether a later frame than this one has begun.
+pub fn FrameStore.has_passed(self, number: Int) -> Bool {
+  claim result == any line in @sent { line.number > number }
+
+  @number is some(latest) and latest > number
+}
+
 // Takes one line of the camera's frame with this number, at the time `now`.
 pub fn FrameStore.receive(edit self, number: Int, row: Size, line: [u8], now: Size) {
   require row < @shape.height, line.size == @shape.line_size()
+  proved require not @has_passed(number)
   claim @has_taken(SentLine { number, row, bytes: line, time: now }, before: old self)
   claim if (old self).began_by(now) { @began_by(now) }
 
@@ -255,6 +273,11 @@ spec fn Frame.holds(self, sent: [SentLine], rows: Int) -> Bool {
         and sent[top + row].row == row
         and sent[top + row].bytes == @picture.line(row)
     }
+}
+
+// The number that the camera gave the frame in this buffer.
+spec fn Frame.number(self, sent: [SentLine]) -> Int {
+  if 0 <= @top_line.index < sent.size { sent[@top_line.index].number } else { 0 }
 }
 
 // Whether none of the store's frames began after this time.
