@@ -306,7 +306,12 @@ pub fn Studio.is_lamp_lit(self, camera: Size) -> Bool {
 }
 
 // Returns how many samples the sound is running behind the microphone.
-pub fn Studio.sound_delay(self) -> Size { @sound.delay }
+pub fn Studio.sound_delay(self) -> Size {
+  // This is the delay that `scan_line`'s claims are about.
+  claim result == @sound.delay
+
+  @sound.delay
+}
 
 // Returns how many of this camera's frames have been shown, dropped and repeated.
 pub fn Studio.counts(self, camera: Size) -> Counts {
