@@ -160,6 +160,13 @@ test "a cued caption is on the preview, and one that's on air is on both" {
   }
 }
 
+test "a caption that's put on air before any text is loaded shows nothing" {
+  var studio = ready_studio(6, 13)
+  plain = studio.scan()
+  studio.press(:caption(:on_air))
+  expect studio.scan() == plain
+}
+
 test "new text waits for the next picture, and refused text changes nothing" {
   var studio = ready_studio(6, 13)
   studio.load_caption(["I"])
