@@ -52,7 +52,7 @@ A `Simulation` calls your `shoot` function for each line that a camera owes, wit
 
 - A source is `:camera(n)` or `:black`. An effect is `:dissolve`, or a `:wipe` that's `:left_to_right`, `:top_to_bottom`, `:box`, `:diamond` or `:iris`. A caption is `:off`, `:cued` (on the preview) or `:on_air` (on both).
 - A pixel is RGB565, in two bytes with the low one first. Use `rgb`, `to_rgb`, `pixel_at` and `set_pixel`.
-- By default the sound takes the delay of the camera on air, so it can skip at a cut. For music, set `lip_sync: :steady` in the Setup. That never skips, but can be half a frame out.
+- By default the sound takes the delay of the camera on air, so it can skip at a cut. For music, set `lip_sync: :steady` in the Setup. That never skips, but can be half a frame out, or a frame and a half if you send each frame's lines all at once.
 
 An hour of captioned transitions among four 160 by 120 cameras takes about 2 seconds on one core (bench/main.stet).
 
@@ -87,6 +87,6 @@ The claims on a call are about one that returns.
 ## What's tested, or checked as it runs
 - The program, the preview, the sound, the lamps and the counts are compared with a slow model, under random clocks, lost lines and buttons. Another test lights each camera in turn, and sees whether the program changes.
 - Turning a caption's text into letters and a band is only tested, against a plain layout at three sizes of letter.
-- Which lines a `Simulation` shoots and when, and the sound that it passes on, are only tested, against a studio that's run by hand. Cameras and a microphone that record the time show that its sound is in step with its picture, and that `:steady` is about half a frame out at most.
+- Which lines a `Simulation` shoots and when, how it numbers its frames, that `shoot` starts from black, and the sound that it passes on are only tested, mostly against a studio that's run by hand. Cameras and a microphone that record the time show that its sound is in step with its picture, and that `:steady` is about half a frame out at most.
 - The helpers `rgb`, `to_rgb`, `pixel_at` and `set_pixel`, the getters `counts` and `next_frame_number`, and which reason a refusal gives are only tested.
 - It panics if the caller passes `scan_line` or `run_frame` a buffer of the wrong size, gives a `Simulation` a studio or clocks that don't match its setup, calls `run_frame` partway down a picture, asks about a camera or a pixel that doesn't exist, or needs a frame number after the largest Int.
