@@ -41,7 +41,7 @@ A `Simulation` calls your `shoot` function for each line that a camera owes, wit
 
 | `Studio` call | What it does |
 |-|-|
-| `receive_line(camera, frame, row, line)` | Takes a camera's line. A frame's lines come from the top down, and share a number that's higher than the last frame's. A line with a lower number is refused. So if a camera's own count wraps around or starts again, number its frames with `next_frame_number`. |
+| `receive_line(camera, frame, row, line)` | Takes a camera's line. A frame's lines come from the top down, and share a number that's higher than the last frame's. A line with a lower number is refused. So if a camera's own count wraps around or starts again, add enough to it that it carries on from `next_frame_number`. |
 | `next_frame_number(camera)` | Returns a number for its next frame, which is one more than the last. |
 | `scan_line(microphone, edit program, edit preview, edit sound)` | Makes the next line of each output, with `samples_in_line()` samples of mono sound. |
 | `press(button)` | `:program(source)`, `:preview(source)`, `:cut`, `:auto(effect, frames)` or `:caption(mode)`. `panel` has the result. |
@@ -61,7 +61,7 @@ The claims on a call are about one that returns.
 
 **Pictures**
 - Every pixel that `scan_line` gives out is made from the same pixel of the frames on show, by the transition's weight there and then the caption. A source with no frame is black. The weights are those of each wipe's shape, or of the dissolve, and a blend gives each channel the rounded, weighted mean of its own two levels.
-- A frame on show is, byte for byte, a full set of lines that its camera sent one after another, from the top down, with one frame number. Each new frame on show has a higher number than the last. The studio has only those numbers to go by, so if you give two frames in a row the same one, lost lines can make them look like one frame.
+- A frame on show is, byte for byte, a full set of lines that its camera sent one after another, from the top down, with one frame number. Each new frame on show has a higher number than the last. The studio has only those numbers to go by, so never use one twice: if all that came between them is lost, two frames that share a number can be joined.
 - The top line takes up each camera's newest whole frame, the buttons that have been pressed and the latest caption. Nothing changes the picture after that.
 - `Simulation.run_frame` leaves those same pixels in its `program` and `preview`, and always finishes the picture. That's proved for the `shoot` functions in this package, and not for yours.
 
