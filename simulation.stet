@@ -154,6 +154,7 @@ fn Camera.send(edit self, edit studio: Studio, shot: Shot, line: [u8]) {
     match refusal {
       :line_sent_twice | :frame_too_old => {}
       :no_such_camera | :no_such_row | :wrong_line_size => panic("the studio has the same setup")
+      :inset_has_no_pixels | :no_room_for_inset => panic("only a button is refused for that")
     }
   }
 }

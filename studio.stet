@@ -12,6 +12,7 @@ part proofs/studio
 import ./src/caption { Caption, has_room, is_printable }
 import ./src/delay_line { DelayLine, is_faded }
 import ./src/frame_store { FrameStore, SentLine }
+import ./src/inset
 import ./src/panel
 import ./src/picture
 import ./src/pixels { color_at }
@@ -22,9 +23,13 @@ pub type Button = panel.Button
 pub type CaptionError = caption.CaptionError
 pub type CaptionMode = panel.CaptionMode
 pub type CaptionRoom = caption.CaptionRoom
+pub type Corner = inset.Corner
 pub type Counts = frame_store.Counts
 pub type Effect = transition.Effect
 pub type Frames = transition.Frames
+pub type Inset = inset.Inset
+pub type InsetMode = panel.InsetMode
+pub type InsetSize = inset.InsetSize
 pub type Panel = panel.Panel
 pub type Pixel = pixels.Pixel
 pub type Shape = picture.Shape
@@ -77,7 +82,14 @@ pub fn Setup.samples_above(self, row: Size) -> Size {
 }
 
 // A call that's refused changes nothing.
-pub type Refusal = no_such_camera | no_such_row | wrong_line_size | line_sent_twice | frame_too_old
+pub type Refusal =
+  | no_such_camera
+  | no_such_row
+  | wrong_line_size
+  | line_sent_twice
+  | frame_too_old
+  | inset_has_no_pixels
+  | no_room_for_inset
 
 Refusal is Shown {
   fn text(self) -> Text {
@@ -87,6 +99,8 @@ Refusal is Shown {
       :wrong_line_size => "a line needs two bytes for each pixel of the picture's width"
       :line_sent_twice => "that line has already arrived, and a new frame needs a higher number"
       :frame_too_old => "a frame with a higher number has already begun"
+      :inset_has_no_pixels => "an inset of that size would have no pixels in so small a picture"
+      :no_room_for_inset => "the inset wouldn't fit in the picture with its border and gaps"
     }
   }
 }
@@ -115,7 +129,8 @@ pub type Studio {
   claim @black_line.size == @setup.shape.line_size() and every byte in @black_line { byte == 0 }
   claim every store in @stores { store.shape == @setup.shape and store.began_by(@now) }
   claim @sound.max_delay() == max_delay_frames * @setup.samples_per_frame
-  claim @panel.fits(@setup.cameras) and @scene.panel().fits(@setup.cameras)
+  claim @panel.fits(@setup.cameras, @setup.shape)
+  claim @scene.panel().fits(@setup.cameras, @setup.shape)
   claim @scene.shape() == @setup.shape and @next_caption.letters.shape == @setup.shape
 
   // A fade takes the first eighth of a picture, so it's always over before the next one starts.
@@ -189,11 +204,17 @@ pub fn Studio.press(edit self, button: Button) fails Refusal {
   claim never allocates
   claim if fails { identical(self, old self) }
   claim identical(self, Studio { ..old self, panel: @panel })
-  claim succeeds == button.fits(@setup.cameras)
+  claim succeeds == button.fits(@setup.cameras, @setup.shape)
   claim if succeeds { @panel == (old @panel).pressed(button) }
 
   if button is :program(:camera(camera)) | :preview(:camera(camera)) and camera >= @setup.cameras {
     fail Refusal.no_such_camera
+  }
+
+  if button is :choose_inset(chosen) {
+    if chosen.source is :camera(camera) and camera >= @setup.cameras { fail Refusal.no_such_camera }
+    if not chosen.has_pixels(@setup.shape) { fail Refusal.inset_has_no_pixels }
+    if not chosen.has_room(@setup.shape) { fail Refusal.no_room_for_inset }
   }
 
   @panel.press(button)

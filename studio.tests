@@ -303,6 +303,8 @@ test "a refusal says what was wrong" {
     (Refusal.wrong_line_size, "two bytes for each pixel"),
     (Refusal.line_sent_twice, "already arrived"),
     (Refusal.frame_too_old, "already begun"),
+    (Refusal.inset_has_no_pixels, "no pixels"),
+    (Refusal.no_room_for_inset, "wouldn't fit"),
   )
 
   expect "{refusal}".contains(words)

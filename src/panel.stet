@@ -1,4 +1,6 @@
 // The mixer's control panel: which sources are selected, and what its buttons do.
+import ./inset { Inset }
+import ./picture { Shape }
 import ./transition { Effect, Frames, Transition }
 
 // Cameras are numbered from 0.
@@ -7,18 +9,25 @@ pub type Source = black | camera(Size)
 // A cued caption is only on the preview, where it can be checked. One that's on air is on both.
 pub type CaptionMode = off | cued | on_air
 
+// The inset is cued and put on air in the same way.
+pub type InsetMode = off | cued | on_air
+
 pub type Button =
   | program(Source)       // Puts a source straight on air.
   | preview(Source)       // Lines up the next source.
   | cut                   // Swaps the program and the preview, and ends any transition.
   | auto(Effect, Frames)  // Makes that swap gradually, unless a transition is already running.
   | caption(CaptionMode)
+  | choose_inset(Inset)  // Sets what the inset is, whether or not it's being shown.
+  | inset(InsetMode)
 
 pub data Panel {
   program: Source = :black,
   preview: Source = :black,
   transition: Transition? = none,
   caption: CaptionMode = :off,
+  inset: Inset? = none,
+  inset_mode: InsetMode = :off,
 }
 
 pub fn Panel.press(edit self, button: Button) {
@@ -30,6 +39,8 @@ pub fn Panel.press(edit self, button: Button) {
     :cut => @cut()
     :auto(effect, frames) => if @transition is none { @transition = Transition { effect, frames } }
     :caption(mode) => @caption = mode
+    :choose_inset(chosen) => @inset = chosen
+    :inset(mode) => @inset_mode = mode
   }
 }
 
@@ -55,12 +66,14 @@ pub spec fn Panel.pressed(self, button: Button) -> Panel {
   match button {
     :program(source) => Panel { ..self, program: source }
     :preview(source) => Panel { ..self, preview: source }
-    :cut => Panel { program: @preview, preview: @program, caption: @caption }
+    :cut => Panel { ..self, program: @preview, preview: @program, transition: none }
     :auto(effect, frames) => Panel {
       ..self,
       transition: @transition else Transition { effect, frames },
     }
     :caption(mode) => Panel { ..self, caption: mode }
+    :choose_inset(chosen) => Panel { ..self, inset: chosen }
+    :inset(mode) => Panel { ..self, inset_mode: mode }
   }
 }
 
@@ -71,15 +84,21 @@ pub spec fn Panel.advanced(self) -> Panel {
   Panel { ..self, transition: Transition { ..running, done: running.done + 1 } }
 }
 
-// Whether the panel only selects cameras that a studio with this many has.
-pub spec fn Panel.fits(self, cameras: Int) -> Bool {
-  @program.fits(cameras) and @preview.fits(cameras)
+// Whether the panel only selects what a studio with this many cameras, and this shape, can show.
+pub spec fn Panel.fits(self, cameras: Int, shape: Shape) -> Bool {
+  @program.fits(cameras)
+    and @preview.fits(cameras)
+    and if @inset is some(chosen) { chosen.source.fits(cameras) and chosen.fits(shape) }
 }
 
 pub spec fn Source.fits(self, cameras: Int) -> Bool {
   if self is :camera(camera) { camera < cameras } else { true }
 }
 
-pub spec fn Button.fits(self, cameras: Int) -> Bool {
-  if self is :program(source) | :preview(source) { source.fits(cameras) } else { true }
+pub spec fn Button.fits(self, cameras: Int, shape: Shape) -> Bool {
+  match self {
+    :program(source) | :preview(source) => source.fits(cameras)
+    :choose_inset(chosen) => chosen.source.fits(cameras) and chosen.fits(shape)
+    :cut | :auto(_, _) | :caption(_) | :inset(_) => true
+  }
 }

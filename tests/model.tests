@@ -3,7 +3,8 @@ import random
 import ../src/caption { Caption }
 import ../src/plain { line_of, plain_blend, plain_weight }
 import ../studio {
-  Button, CaptionMode, Counts, Effect, LipSync, Setup, Shape, Source, Studio, Wipe,
+  Button, CaptionMode, Counts, Effect, Inset, InsetMode, LipSync, Setup, Shape, Source, Studio,
+  Wipe,
 }
 
 const shape = Shape { width: 7, height: 13 }
@@ -30,6 +31,8 @@ data Desk {
   done: Int = 0,
   mode: CaptionMode = :off,
   caption: Caption = Caption.new(shape),
+  inset: Inset? = none,
+  inset_mode: InsetMode = :off,
 }
 
 data Model {
@@ -49,6 +52,8 @@ fn Desk.press(edit self, button: Button) {
     :cut => (@program, @preview, @effect) = (@preview, @program, none)
     :auto(effect, frames) => if @effect is none { (@effect, @frames, @done) = (effect, frames, 0) }
     :caption(mode) => @mode = mode
+    :choose_inset(inset) => @inset = inset
+    :inset(mode) => @inset_mode = mode
   }
 }
 
