@@ -18,6 +18,9 @@ import ./src/picture
 import ./src/pixels { color_at }
 import ./src/scene { Scene }
 import ./src/transition
+import ./src/shrink
+
+pub type BlockSide = shrink.BlockSide
 
 pub type Button = panel.Button
 pub type CaptionError = caption.CaptionError

@@ -1,6 +1,7 @@
 // The inset: a whole source, shrunk into a corner of the picture, inside a white border.
 import ./panel { Source }
 import ./picture { Shape }
+import ./shrink { BlockSide }
 
 pub table Corner | is_left: Bool | is_top: Bool {
   top_left       | true          | true
@@ -9,9 +10,7 @@ pub table Corner | is_left: Bool | is_top: Bool {
   bottom_right   | false         | false
 }
 
-// The side of the square block of the source that each of the inset's pixels stands for.
-type BlockSide = Int where 2 <= it <= 4
-
+// Each of the inset's pixels stands for a square block of the source.
 pub table InsetSize | block: BlockSide {
   half              | 2
   third             | 3
@@ -39,7 +38,7 @@ pub spec fn Inset.fits(self, shape: Shape) -> Bool {
 }
 
 // How many times smaller than the studio's picture it is.
-pub spec fn Inset.n(self) -> Int {
+pub spec fn Inset.n(self) -> BlockSide {
   match @size {
     :half => 2
     :third => 3

@@ -12,6 +12,18 @@ pub fn plain_blend(from: u16, to: u16, weight: Int) -> u16 {
   u16(mixed)
 }
 
+// Gives each channel the level that's nearest to its mean, or the higher of two that are as near.
+pub fn plain_mean(pixels: [u16]) -> u16 {
+  var mixed = 0
+  for (unit, levels) in [(1, 32), (32, 64), (2048, 32)] {
+    sum = pixels.sum(pixel => Int(pixel) / unit % levels)
+    is_nearer_above = 2 * (sum % pixels.size) >= pixels.size
+    mixed += (sum / pixels.size + Int(is_nearer_above)) * unit
+  }
+
+  u16(mixed)
+}
+
 pub fn line_of(pixels: [u16]) -> List<u8> {
   pixels.flat_map(pixel => [u8(pixel % 256), u8(pixel / 256)])
 }
