@@ -18,7 +18,7 @@ import ./src/picture
 import ./src/pixels { color_at }
 import ./src/scene { Scene }
 import ./src/transition
-import ./src/shrink
+import ./src/shrink { block_color, frame_color, shrink_line }
 
 pub type BlockSide = shrink.BlockSide
 
@@ -113,6 +113,9 @@ pub type Studio {
   stores: List<FrameStore>,
   black_line: List<u8>,
 
+  // Where each line of the inset is shrunk, once for both outputs.
+  inset_line: List<u8>,
+
   // What the operator has asked for, which the next picture takes up.
   pub readonly panel: Panel = Panel {},
   next_caption: Caption,
@@ -130,6 +133,7 @@ pub type Studio {
   claim @row < @setup.shape.height and @stores.size == @setup.cameras
   claim @row == @now % @setup.shape.height
   claim @black_line.size == @setup.shape.line_size() and every byte in @black_line { byte == 0 }
+  claim @inset_line.size == @setup.shape.line_size()
   claim every store in @stores { store.shape == @setup.shape and store.began_by(@now) }
   claim @sound.max_delay() == max_delay_frames * @setup.samples_per_frame
   claim @panel.fits(@setup.cameras, @setup.shape)
@@ -154,6 +158,7 @@ pub fn Studio.new(setup: Setup) -> Studio {
     setup,
     stores: List.filled(setup.cameras, FrameStore.new(setup.shape)),
     black_line: List.filled(setup.shape.line_size(), u8(0)),
+    inset_line: List.filled(setup.shape.line_size(), u8(0)),
     next_caption: Caption.new(setup.shape),
     scene: Scene.new(setup.shape),
     sound: DelayLine.new(frame * 3 / 2, max_delay_frames * frame, fade_size: frame / 8),
@@ -264,7 +269,7 @@ pub fn Studio.scan_line(
   claim @setup == old @setup and @row == (old @row + 1) % @setup.shape.height
   claim @now == old @now + 1
 
-  // Every pixel comes from the same place in the frames on show, as their cameras sent them.
+  // Every pixel comes from the frames on show, as their cameras sent them.
   claim every x in 0..@setup.shape.width {
     color_at(program, x) == @program_color(x, old @row)
       and color_at(preview, x) == @preview_color(x, old @row)
@@ -286,7 +291,13 @@ pub fn Studio.scan_line(
 
   // Below the top line, the cameras' frames and the panel's settings stay as they are.
   claim if old @row > 0 {
-    identical(self, Studio { ..old self, row: @row, now: @now, sound: @sound })
+    identical(self, Studio {
+      ..old self,
+      row: @row,
+      now: @now,
+      sound: @sound,
+      inset_line: @inset_line,
+    })
   }
 
   claim if old @row > 0 { @has_same_pictures(old self) }
@@ -313,9 +324,10 @@ pub fn Studio.scan_line(
   claim if @row == 0 { @sound.fade_left == 0 }
 
   if @row == 0 { @begin_picture() }
+  @shrink_inset()
   outgoing = @source_line(@scene.panel().program)
   incoming = @source_line(@scene.panel().preview)
-  @scene.render(@row, outgoing, incoming, edit program, edit preview)
+  @scene.render(@row, outgoing, incoming, @inset_line, edit program, edit preview)
   @sound.play(microphone, edit sound)
   @now += 1
   @row = if @row + 1 < @setup.shape.height { @row + 1 } else { 0 }
@@ -405,6 +417,27 @@ fn Studio.source_line(self, source: Source) -> [u8] {
   }
 }
 
+// Fills the columns of `inset_line` that the inset's picture takes in this row, if there are any.
+fn Studio.shrink_inset(edit self) {
+  claim identical(self, Studio { ..old self, inset_line: @inset_line })
+  claim if @scene.panel().preview_inset() is some(chosen) {
+    every x in 0..@setup.shape.width {
+      if chosen.has_picture_at(@setup.shape, x, @row) {
+        color_at(@inset_line, x) == @inset_color(x, @row)
+      }
+    }
+  }
+
+  chosen = @scene.panel().preview_inset() else return
+  area = inset.area_of(chosen, @setup.shape)
+  if @row < area.top or @row >= area.bottom { return }
+  edit out = @inset_line[2 * area.left..2 * area.right]
+  match chosen.source {
+    :black => out.fill(0)
+    :camera(camera) => shrink_line(@stores[camera], chosen.size.block, @row - area.top, edit out)
+  }
+}
+
 // A pixel of the program picture that the last scanned line belongs to.
 pub spec fn Studio.program_color(self, x: Int, row: Int) -> Int {
   outgoing = @source_color(@scene.panel().program, x, row)
@@ -413,7 +446,7 @@ pub spec fn Studio.program_color(self, x: Int, row: Int) -> Int {
 }
 
 pub spec fn Studio.preview_color(self, x: Int, row: Int) -> Int {
-  @scene.preview_color(x, row, @source_color(@scene.panel().preview, x, row))
+  @scene.preview_color(x, row, @source_color(@scene.panel().preview, x, row), @inset_color(x, row))
 }
 
 pub spec fn Studio.has_same_pictures(self, other: Studio) -> Bool {
@@ -427,10 +460,19 @@ pub spec fn Studio.has_same_pictures(self, other: Studio) -> Bool {
 
 // A source's pixel, as its camera sent it. It's black if there's no frame.
 spec fn Studio.source_color(self, source: Source, x: Int, row: Int) -> Int {
-  :camera(camera) = source else return 0
-  if camera >= @stores.size { return 0 }
-  lines = @stores[camera].frame_on_show()
-  if 0 <= row < lines.size { color_at(lines[row].bytes, x) } else { 0 }
+  frame_color(@source_frame(source), x, row)
+}
+
+// The mean of the block of the inset's source that goes at this place.
+spec fn Studio.inset_color(self, x: Int, row: Int) -> Int {
+  chosen = @scene.panel().inset else return 0
+  (across, down) = (x - chosen.left(@setup.shape), row - chosen.top(@setup.shape))
+  block_color(@source_frame(chosen.source), chosen.n(), chosen.n() * across, chosen.n() * down)
+}
+
+spec fn Studio.source_frame(self, source: Source) -> [SentLine] {
+  :camera(camera) = source else return []
+  if camera < @stores.size { @stores[camera].frame_on_show() } else { [] }
 }
 
 spec fn Studio.latest_caption(self) -> Caption {

@@ -56,6 +56,13 @@ pub fn Panel.advance(edit self) {
   }
 }
 
+// Returns the inset that the preview shows, if there is one.
+pub fn Panel.preview_inset(self) -> Inset? {
+  claim result == if @inset_mode is :cued | :on_air { @inset } else { none }
+
+  if @inset_mode == :off { none } else { @inset }
+}
+
 fn Panel.cut(edit self) {
   swap(edit @program, edit @preview)
   @transition = none

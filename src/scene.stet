@@ -12,6 +12,7 @@ import ./transition { LineMix, unmixed }
 type Bus = outgoing | incoming
 
 type Layers { shape: Shape, panel: Panel, caption: Caption } where caption.letters.shape == shape
+  claim if @panel.inset is some(chosen) { chosen.fits(@shape) }
 
 pub type Scene { layers: Layers, shows_outgoing: Bool, shows_incoming: Bool }
   claim @shows_outgoing == @layers.is_seen(:outgoing)
@@ -34,6 +35,7 @@ pub spec fn Scene.caption(self) -> Caption { @layers.caption }
 // Starts a picture. If the caption is new, the scene takes it, and gives back its old buffer.
 pub fn Scene.begin(edit self, panel: Panel, edit caption: Caption, is_new: Bool) {
   require caption.letters.shape == @shape()
+  proved require if panel.inset is some(chosen) { chosen.fits(@shape()) }
   claim @shape() == (old self).shape() and @panel() == panel and caption.letters.shape == @shape()
   claim identical(@caption(), if is_new { old caption } else { (old self).caption() })
 
@@ -51,29 +53,31 @@ pub fn Scene.shows(self, source: Source) -> Bool {
     or (@shows_incoming and @panel().preview == source)
 }
 
-// The line pipeline, which makes a line of each output from a line of each bus.
+// The line pipeline, which makes a line of each output from a line of each bus and of the inset.
 pub fn Scene.render(
   self,
   row: Size,
   outgoing: [u8],
   incoming: [u8],
+  shrunk: [u8],
   edit program: [u8],
   edit preview: [u8],
 ) {
   require row < @shape().height, program.size == @shape().line_size(), preview.size == program.size
-  require outgoing.size == program.size, incoming.size == program.size
+  require outgoing.size == program.size, incoming.size == program.size, shrunk.size == program.size
   claim every x in 0..@shape().width {
     color_at(program, x) == @program_color(x, row, color_at(outgoing, x), color_at(incoming, x))
   }
 
   claim every x in 0..@shape().width {
-    color_at(preview, x) == @preview_color(x, row, color_at(incoming, x))
+    color_at(preview, x) == @preview_color(x, row, color_at(incoming, x), color_at(shrunk, x))
   }
 
   @layers.line_mix(row).render(outgoing, incoming, edit program)
   if @panel().caption == :on_air { @layers.caption.key(row, edit program) }
 
   preview.copy_from(incoming)
+  if @panel().preview_inset() is some(inset) { inset.draw(@shape(), row, shrunk, edit preview) }
   if @panel().caption != :off { @layers.caption.key(row, edit preview) }
 }
 
@@ -124,7 +128,7 @@ fn Layers.has_gap(self, row: Size, start: Size, end: Size) -> Bool {
   false
 }
 
-// The rule for the outputs, given each bus's color at one pixel.
+// The rule for the outputs, given each bus's color and the inset's at one pixel.
 
 pub spec fn Scene.program_color(self, x: Int, row: Int, outgoing: Int, incoming: Int) -> Int {
   if row < 0 or row >= @shape().height { return 0 }
@@ -132,8 +136,14 @@ pub spec fn Scene.program_color(self, x: Int, row: Int, outgoing: Int, incoming:
   if @panel().caption == :on_air { @caption().keyed(mixed, x, row) } else { mixed }
 }
 
-pub spec fn Scene.preview_color(self, x: Int, row: Int, incoming: Int) -> Int {
-  if @panel().caption == :off { incoming } else { @caption().keyed(incoming, x, row) }
+pub spec fn Scene.preview_color(self, x: Int, row: Int, incoming: Int, shrunk: Int) -> Int {
+  behind = if @panel().preview_inset() is some(inset) {
+    inset.drawn(@shape(), x, row, shrunk, incoming)
+  } else {
+    incoming
+  }
+
+  if @panel().caption == :off { behind } else { @caption().keyed(behind, x, row) }
 }
 
 // Whether this pixel of the program changes when a source goes from black to white, while the
