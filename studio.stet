@@ -442,7 +442,7 @@ fn Studio.shrink_inset(edit self) {
 pub spec fn Studio.program_color(self, x: Int, row: Int) -> Int {
   outgoing = @source_color(@scene.panel().program, x, row)
   incoming = @source_color(@scene.panel().preview, x, row)
-  @scene.program_color(x, row, outgoing, incoming)
+  @scene.program_color(x, row, outgoing, incoming, @inset_color(x, row))
 }
 
 pub spec fn Studio.preview_color(self, x: Int, row: Int) -> Int {
@@ -542,8 +542,16 @@ pub proof fn a_dark_camera_is_never_on_air(a: Studio, b: Studio, camera: Size, x
       :camera(camera),
       x,
       row,
-      (a.source_color(panel.program, x, row), a.source_color(panel.preview, x, row)),
-      (b.source_color(panel.program, x, row), b.source_color(panel.preview, x, row)),
+      (
+        a.source_color(panel.program, x, row),
+        a.source_color(panel.preview, x, row),
+        a.inset_color(x, row),
+      ),
+      (
+        b.source_color(panel.program, x, row),
+        b.source_color(panel.preview, x, row),
+        b.inset_color(x, row),
+      ),
     )
   }
 }

@@ -56,6 +56,13 @@ pub fn Panel.advance(edit self) {
   }
 }
 
+// Returns the inset that the program shows, if there is one.
+pub fn Panel.program_inset(self) -> Inset? {
+  claim result == if @inset_mode is :off | :cued { none } else { @inset }
+
+  if @inset_mode == :on_air { @inset } else { none }
+}
+
 // Returns the inset that the preview shows, if there is one.
 pub fn Panel.preview_inset(self) -> Inset? {
   claim result == if @inset_mode is :cued | :on_air { @inset } else { none }

@@ -3,6 +3,7 @@
 part proofs/scene
 
 import ./caption { Caption }
+import ./inset { area_of }
 import ./panel { Panel, Source }
 import ./picture { Shape }
 import ./pixels { blended, color_at, full_weight }
@@ -14,16 +15,17 @@ type Bus = outgoing | incoming
 type Layers { shape: Shape, panel: Panel, caption: Caption } where caption.letters.shape == shape
   claim if @panel.inset is some(chosen) { chosen.fits(@shape) }
 
-pub type Scene { layers: Layers, shows_outgoing: Bool, shows_incoming: Bool }
+pub type Scene { layers: Layers, shows_outgoing: Bool, shows_incoming: Bool, shows_inset: Bool }
   claim @shows_outgoing == @layers.is_seen(:outgoing)
   claim @shows_incoming == @layers.is_seen(:incoming)
+  claim @shows_inset == @layers.is_inset_seen()
 
 pub fn Scene.new(shape: Shape) -> Scene {
   claim result.shape() == shape and result.panel() == Panel {}
 
   layers = Layers { shape, panel: Panel {}, caption: Caption.new(shape) }
   (shows_outgoing, shows_incoming) = (layers.find_pixel(:outgoing), layers.find_pixel(:incoming))
-  Scene { layers, shows_outgoing, shows_incoming }
+  Scene { layers, shows_outgoing, shows_incoming, shows_inset: false }
 }
 
 pub fn Scene.shape(self) -> Shape { @layers.shape }
@@ -43,6 +45,7 @@ pub fn Scene.begin(edit self, panel: Panel, edit caption: Caption, is_new: Bool)
   if is_new { swap(edit @layers.caption, edit caption) }
   @shows_outgoing = @layers.find_pixel(:outgoing)
   @shows_incoming = @layers.find_pixel(:incoming)
+  @shows_inset = @layers.find_inset_pixel()
 }
 
 // Whether any pixel of the program takes anything from this source.
@@ -51,6 +54,7 @@ pub fn Scene.shows(self, source: Source) -> Bool {
 
   (@shows_outgoing and @panel().program == source)
     or (@shows_incoming and @panel().preview == source)
+    or (@shows_inset and @panel().inset?.source == source)
 }
 
 // The line pipeline, which makes a line of each output from a line of each bus and of the inset.
@@ -66,7 +70,8 @@ pub fn Scene.render(
   require row < @shape().height, program.size == @shape().line_size(), preview.size == program.size
   require outgoing.size == program.size, incoming.size == program.size, shrunk.size == program.size
   claim every x in 0..@shape().width {
-    color_at(program, x) == @program_color(x, row, color_at(outgoing, x), color_at(incoming, x))
+    color_at(program, x)
+      == @program_color(x, row, color_at(outgoing, x), color_at(incoming, x), color_at(shrunk, x))
   }
 
   claim every x in 0..@shape().width {
@@ -74,6 +79,7 @@ pub fn Scene.render(
   }
 
   @layers.line_mix(row).render(outgoing, incoming, edit program)
+  if @panel().program_inset() is some(inset) { inset.draw(@shape(), row, shrunk, edit program) }
   if @panel().caption == :on_air { @layers.caption.key(row, edit program) }
 
   preview.copy_from(incoming)
@@ -109,11 +115,35 @@ fn Layers.find_in_line(self, row: Size, mix: LineMix, bus: Bus) -> Bool {
   claim result == @is_seen_in_line(row, mix, bus)
 
   match bus {
-    :incoming => mix.weight > 0 and @has_gap(row, mix.start, mix.end)
-    :outgoing => @has_gap(row, 0, mix.start)
-      or @has_gap(row, mix.end, @shape.width)
-      or (mix.weight < full_weight and @has_gap(row, mix.start, mix.end))
+    :incoming => mix.weight > 0 and @shows_main(row, mix.start, mix.end)
+    :outgoing => @shows_main(row, 0, mix.start)
+      or @shows_main(row, mix.end, @shape.width)
+      or (mix.weight < full_weight and @shows_main(row, mix.start, mix.end))
   }
+}
+
+// Whether the inset and the letters leave the main picture showing in any of these pixels.
+fn Layers.shows_main(self, row: Size, start: Size, end: Size) -> Bool {
+  require row < @shape.height, end <= @shape.width
+  claim result == any x in start..end { @is_main_uncovered(x, row) }
+
+  inset = @panel.program_inset() else return @has_gap(row, start, end)
+  area = area_of(inset, @shape)
+  if row < area.top - 1 or row > area.bottom { return @has_gap(row, start, end) }
+  @has_gap(row, start, min(end, area.left - 1)) or @has_gap(row, max(start, area.right + 1), end)
+}
+
+// Looks for a pixel of the program that's in the inset's picture, and isn't under a letter.
+fn Layers.find_inset_pixel(self) -> Bool {
+  claim result == @is_inset_seen()
+
+  inset = @panel.program_inset() else return false
+  area = area_of(inset, @shape)
+  for row in area.top..area.bottom {
+    if @has_gap(row, area.left, area.right) { return true }
+  }
+
+  false
 }
 
 // Whether the caption's letters leave any of these pixels of the program uncovered.
@@ -130,10 +160,23 @@ fn Layers.has_gap(self, row: Size, start: Size, end: Size) -> Bool {
 
 // The rule for the outputs, given each bus's color and the inset's at one pixel.
 
-pub spec fn Scene.program_color(self, x: Int, row: Int, outgoing: Int, incoming: Int) -> Int {
+pub spec fn Scene.program_color(
+  self,
+  x: Int,
+  row: Int,
+  outgoing: Int,
+  incoming: Int,
+  shrunk: Int,
+) -> Int {
   if row < 0 or row >= @shape().height { return 0 }
   mixed = blended(outgoing, incoming, @layers.line_mix(row).weight_at(x))
-  if @panel().caption == :on_air { @caption().keyed(mixed, x, row) } else { mixed }
+  behind = if @panel().program_inset() is some(inset) {
+    inset.drawn(@shape(), x, row, shrunk, mixed)
+  } else {
+    mixed
+  }
+
+  if @panel().caption == :on_air { @caption().keyed(behind, x, row) } else { behind }
 }
 
 pub spec fn Scene.preview_color(self, x: Int, row: Int, incoming: Int, shrunk: Int) -> Int {
@@ -151,7 +194,8 @@ pub spec fn Scene.preview_color(self, x: Int, row: Int, incoming: Int, shrunk: I
 pub spec fn Scene.lights_up(self, source: Source, x: Int, row: Int) -> Bool {
   outgoing = if @panel().program == source { 0xffff } else { 0 }
   incoming = if @panel().preview == source { 0xffff } else { 0 }
-  @program_color(x, row, outgoing, incoming) != @program_color(x, row, 0, 0)
+  shrunk = if @panel().inset?.source == source { 0xffff } else { 0 }
+  @program_color(x, row, outgoing, incoming, shrunk) != @program_color(x, row, 0, 0, 0)
 }
 
 // The rule for the lamps, a pixel at a time.
@@ -159,6 +203,7 @@ pub spec fn Scene.lights_up(self, source: Source, x: Int, row: Int) -> Bool {
 pub spec fn Scene.has_pixel_from(self, source: Source) -> Bool {
   (@layers.panel.program == source and @layers.is_seen(:outgoing))
     or (@layers.panel.preview == source and @layers.is_seen(:incoming))
+    or (@layers.panel.inset?.source == source and @layers.is_inset_seen())
 }
 
 spec fn Layers.is_seen(self, bus: Bus) -> Bool {
@@ -166,9 +211,27 @@ spec fn Layers.is_seen(self, bus: Bus) -> Bool {
 }
 
 spec fn Layers.is_seen_in_line(self, row: Int, mix: LineMix, bus: Bus) -> Bool {
-  any x in 0..@shape.width { share(mix, x, bus) > 0 and @is_uncovered(x, row) }
+  any x in 0..@shape.width { share(mix, x, bus) > 0 and @is_main_uncovered(x, row) }
 }
 
+spec fn Layers.is_inset_seen(self) -> Bool {
+  any row in 0..@shape.height {
+    any x in 0..@shape.width { @is_inset_uncovered(x, row) }
+  }
+}
+
+spec fn Layers.is_main_uncovered(self, x: Int, row: Int) -> Bool {
+  @is_uncovered(x, row)
+    and not (@panel.program_inset() is some(inset) and inset.covers(@shape, x, row))
+}
+
+spec fn Layers.is_inset_uncovered(self, x: Int, row: Int) -> Bool {
+  @is_uncovered(x, row)
+    and @panel.program_inset() is some(inset)
+    and inset.has_picture_at(@shape, x, row)
+}
+
+// Whether no letter covers this pixel of the program.
 spec fn Layers.is_uncovered(self, x: Int, row: Int) -> Bool {
   0 <= x < @shape.width
     and 0 <= row < @shape.height

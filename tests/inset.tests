@@ -1,10 +1,13 @@
 // The cases of the ticket that added the inset, as the package's users see them.
 import ../src/plain { line_of }
-import ../studio { Button, Inset, InsetMode, Pixel, Setup, Shape, Side, Studio }
+import ../studio {
+  Button, Corner, Counts, Inset, InsetMode, InsetSize, Pixel, Setup, Shape, Side, Studio,
+}
 
 const red: Pixel = 0xf800
 const green: Pixel = 0x07e0
 const blue: Pixel = 0x001f
+const yellow: Pixel = 0xffe0
 const white: Pixel = 0xffff
 
 data Pictures { program: List<Pixel> = [], preview: List<Pixel> = [] }
@@ -21,6 +24,13 @@ fn scan(edit mixer: Studio, rows: Size = 120) -> Pictures {
 
   pictures
 }
+
+fn put_on_air(edit mixer: Studio, inset: Inset) {
+  mixer.press(:choose_inset(inset))
+  mixer.press(:inset(:on_air))
+}
+
+fn levels(r: Int, g: Int, b: Int) -> Pixel { u16(2048 * r + 32 * g + b) }
 
 fn lamps(mixer: Studio) -> List<Bool> { List.filled_by(3, camera => mixer.is_lamp_lit(camera)) }
 
@@ -120,4 +130,104 @@ test "a black inset keeps nothing of the camera that was there before" {
   _ = scan(edit mixer)
   mixer.press(:choose_inset(Inset { ..signer, source: :black }))
   expect scan(edit mixer).preview == framed(0, green, (95, 149), (7, 48))
+}
+
+test "an inset on air is on both pictures, and lights its camera's lamp until it's taken off" {
+  var mixer = ready_studio()
+  put_on_air(edit mixer, signer)
+  expect scan(edit mixer) == Pictures {
+    program: framed(blue, red, (95, 149), (7, 48)),
+    preview: framed(blue, 0, (95, 149), (7, 48)),
+  }
+
+  expect lamps(mixer) == [true, true, false]
+  mixer.press(:inset(:off))
+  expect lamps(mixer) == [true, true, false]
+  expect scan(edit mixer).program == flat(red) and lamps(mixer) == [true, false, false]
+}
+
+test "each pixel of the inset is the rounded mean of a block" {
+  (size, mean) = each((InsetSize.half, levels(8, 17, 8)), (InsetSize.third, levels(4, 7, 4)))
+  var mixer = ready_studio(), frame = flat(0)
+  frame[0] = white
+  frame[160 + 1] = levels(1, 3, 2)
+  for row in 0..120 {
+    mixer.receive_line(1, 1, row, line_of(frame[160 * row..160 * row + 160]))
+  }
+
+  put_on_air(edit mixer, Inset { source: :camera(1), corner: :top_left, size })
+  expect scan(edit mixer).program[8 * 160 + 11] == mean
+}
+
+test "a wipe goes on beneath the inset, and its camera is dark until it comes out" {
+  var mixer = ready_studio()
+  put_on_air(edit mixer, Inset { source: :camera(2), corner: :top_left, size: :half })
+  mixer.press(:preview(:camera(1)))
+  mixer.press(:auto(:wipe(:box), 25))
+  for picture in 1..=25 {
+    program = scan(edit mixer).program
+    expect lamps(mixer) == [picture < 25, picture >= 5, true]
+    for row in 8..=67 {
+      expect program[160 * row + 11..160 * row + 91] == List.filled(80, green)
+    }
+  }
+}
+
+test "a frame or a choice that comes partway down waits for the next picture, in the inset too" {
+  var mixer = ready_studio()
+  put_on_air(edit mixer, Inset { source: :camera(0), corner: :bottom_right, size: :half })
+  top = scan(edit mixer, 20).program
+  send(edit mixer, 0, 1, yellow)
+  mixer.press(:choose_inset(Inset { source: :camera(0), corner: :top_left, size: :half }))
+  expect top + scan(edit mixer, 100).program == framed(red, red, (68, 149), (51, 112))
+  expect mixer.counts(0) == Counts { begun: 2, shown: 1 }
+  expect scan(edit mixer).program == framed(yellow, yellow, (10, 91), (7, 68))
+  expect mixer.counts(0) == Counts { begun: 2, shown: 2 }
+}
+
+test "the caption lies over the inset and its border" {
+  var mixer = ready_studio()
+  put_on_air(edit mixer, Inset { source: :camera(1), corner: :bottom_left, size: :quarter })
+  expect scan(edit mixer).program == framed(blue, red, (10, 51), (81, 112))
+
+  mixer.load_caption(["Hymn 100"])
+  mixer.press(:caption(:on_air))
+  Pictures { program, preview } = scan(edit mixer)
+  for picture in [program, preview] {
+    expect picture[90 * 160 + 12] == blue and picture[105 * 160 + 12] == levels(0, 0, 20)
+    expect picture[105 * 160 + 10] == levels(16, 32, 20)
+  }
+}
+
+test "an inset whose camera has no frame is black, and its lamp is dark until one is shown" {
+  var mixer = empty_studio()
+  send(edit mixer, 0, 0, red)
+  put_on_air(edit mixer, signer)
+  expect scan(edit mixer).program == framed(0, red, (95, 149), (7, 48))
+  send(edit mixer, 1, 0, blue)
+  expect lamps(mixer) == [true, false, false]
+  expect scan(edit mixer).program == framed(blue, red, (95, 149), (7, 48))
+  expect lamps(mixer) == [true, true, false]
+}
+
+test "an inset that fills the picture puts out the lamp of the camera beneath it" {
+  var mixer = ready_studio(3, 3)
+  put_on_air(edit mixer, Inset { ..signer, corner: each(Corner.all) })
+  expect mixer.press(:choose_inset(Inset { ..signer, size: :quarter })) fails :inset_has_no_pixels
+  expect mixer.press(:choose_inset(Inset { ..signer, source: :camera(3) })) fails :no_such_camera
+  expect scan(edit mixer, 3).program == List.filled(4, white) + [blue] + List.filled(4, white)
+  expect lamps(mixer) == [false, true, false]
+}
+
+test "an inset that's wholly behind a letter has a dark lamp" {
+  // The inset's picture is column 1 of rows 9 to 11, which is the tail of a p and the foot of a b.
+  var mixer = ready_studio(7, 13)
+  put_on_air(edit mixer, Inset { source: :camera(1), corner: :bottom_left, size: :quarter })
+  mixer.press(:caption(:on_air))
+  for (letter, covered) in [("p", 3), ("b", 1)] {
+    mixer.load_caption([letter])
+    program = scan(edit mixer, 13).program
+    expect [9, 10, 11].count(row => program[7 * row + 1] == white) == covered
+    expect lamps(mixer) == [true, covered < 3, false]
+  }
 }

@@ -7,8 +7,8 @@ pub proof fn unseen_changes_nothing(
   source: Source,
   x: Int,
   row: Int,
-  before: (Int, Int),
-  after: (Int, Int),
+  before: (Int, Int, Int),
+  after: (Int, Int, Int),
 ) {
   require not scene.has_pixel_from(source), 0 <= x < scene.shape().width
   require 0 <= before.0 <= 0xffff,
@@ -17,8 +17,9 @@ pub proof fn unseen_changes_nothing(
     0 <= after.1 <= 0xffff
   require scene.panel().program == source or before.0 == after.0
   require scene.panel().preview == source or before.1 == after.1
-  claim scene.program_color(x, row, before.0, before.1)
-    == scene.program_color(x, row, after.0, after.1)
+  require scene.panel().inset?.source == source or before.2 == after.2
+  claim scene.program_color(x, row, before.0, before.1, before.2)
+    == scene.program_color(x, row, after.0, after.1, after.2)
 
   pixels.blend_ends(before.0, before.1)
   pixels.blend_ends(after.0, after.1)
@@ -33,7 +34,7 @@ pub proof fn seen_changes_something(scene: Scene, source: Source) {
 
   prove every row in 0..scene.shape().height {
     every x in 0..scene.shape().width {
-      if scene.layers.is_uncovered(x, row)
+      if scene.layers.is_main_uncovered(x, row)
           and ((scene.panel().program == source
               and share(scene.layers.line_mix(row), x, :outgoing) > 0)
             or (scene.panel().preview == source
