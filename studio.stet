@@ -16,7 +16,7 @@ import ./src/inset
 import ./src/panel
 import ./src/picture
 import ./src/pixels { color_at }
-import ./src/scene { Scene }
+import ./src/scene { Role, Scene }
 import ./src/transition
 import ./src/shrink { block_color, frame_color, shrink_line }
 
@@ -396,14 +396,18 @@ fn Studio.match_sound_to_picture(edit self) {
   @sound.set_delay((age * @setup.samples_per_frame).ceil_div(height))
 }
 
-// Returns the camera that the sound keeps step with. While two are on air, it's the outgoing one.
+// Returns the camera that the sound keeps step with. A lit lamp isn't enough, since an outgoing
+// camera that's only seen in the inset mustn't lead one that's in the main picture.
 fn Studio.leading_camera(self) -> Size? {
   claim if result is some(camera) { camera < @setup.cameras and @is_lamp_lit(camera) }
   claim result == @followed_camera()
 
-  if @scene.panel().program is :camera(camera) and @is_lamp_lit(camera) { return camera }
-  if @scene.panel().preview is :camera(camera) and @is_lamp_lit(camera) { return camera }
-  none
+  @camera_seen_as(:outgoing) else @camera_seen_as(:incoming) else @camera_seen_as(:inset)
+}
+
+fn Studio.camera_seen_as(self, role: Role) -> Size? {
+  :camera(camera) = try @scene.seen_as(role) else return none
+  if @stores[camera].has_picture { camera } else { none }
 }
 
 fn Studio.source_line(self, source: Source) -> [u8] {
@@ -489,18 +493,18 @@ spec fn Studio.is_in_step(self, now: Int, shot_at: Int) -> Bool {
     == min(@setup.sample_at(now) - @setup.sample_at(shot_at), 3 * @setup.samples_per_frame)
 }
 
-// The first of the outgoing and the incoming source that's a camera with a lit lamp.
+// The first of the outgoing source, the incoming source and the inset that's a camera with a frame,
+// and can be seen in that role.
 spec fn Studio.followed_camera(self) -> Size? {
-  @lit_camera(@scene.panel().program) else @lit_camera(@scene.panel().preview)
-}
-
-spec fn Studio.lit_camera(self, source: Source) -> Size? {
-  :camera(camera) = source else return none
-  if camera < @stores.size and @stores[camera].has_picture and @scene.has_pixel_from(source) {
-    camera
-  } else {
-    none
+  for role in [Role.outgoing, :incoming, :inset] {
+    if @scene.source_seen_as(role) is some(:camera(camera))
+        and camera < @stores.size
+        and @stores[camera].has_picture {
+      return camera
+    }
   }
+
+  none
 }
 
 // The rule for one line's sound, given the delay line as it was before and after.

@@ -12,6 +12,9 @@ import ./transition { LineMix, unmixed }
 // The program bus, whose source is going out, and the preview bus, whose source is coming in.
 type Bus = outgoing | incoming
 
+// The ways for a source to be in the program. One source can have several.
+pub type Role = outgoing | incoming | inset
+
 type Layers { shape: Shape, panel: Panel, caption: Caption } where caption.letters.shape == shape
   claim if @panel.inset is some(chosen) { chosen.fits(@shape) }
 
@@ -52,9 +55,18 @@ pub fn Scene.begin(edit self, panel: Panel, edit caption: Caption, is_new: Bool)
 pub fn Scene.shows(self, source: Source) -> Bool {
   claim result == @has_pixel_from(source)
 
-  (@shows_outgoing and @panel().program == source)
-    or (@shows_incoming and @panel().preview == source)
-    or (@shows_inset and @panel().inset?.source == source)
+  @seen_as(:outgoing) == source or @seen_as(:incoming) == source or @seen_as(:inset) == source
+}
+
+// Returns the source that has this role, if any of it can be seen there.
+pub fn Scene.seen_as(self, role: Role) -> Source? {
+  claim result == @source_seen_as(role)
+
+  match role {
+    :outgoing => if @shows_outgoing { @panel().program } else { none }
+    :incoming => if @shows_incoming { @panel().preview } else { none }
+    :inset => if @shows_inset { @panel().inset?.source } else { none }
+  }
 }
 
 // The line pipeline, which makes a line of each output from a line of each bus and of the inset.
@@ -204,6 +216,14 @@ pub spec fn Scene.has_pixel_from(self, source: Source) -> Bool {
   (@layers.panel.program == source and @layers.is_seen(:outgoing))
     or (@layers.panel.preview == source and @layers.is_seen(:incoming))
     or (@layers.panel.inset?.source == source and @layers.is_inset_seen())
+}
+
+pub spec fn Scene.source_seen_as(self, role: Role) -> Source? {
+  match role {
+    :outgoing => if @layers.is_seen(:outgoing) { @layers.panel.program } else { none }
+    :incoming => if @layers.is_seen(:incoming) { @layers.panel.preview } else { none }
+    :inset => if @layers.is_inset_seen() { @layers.panel.inset?.source } else { none }
+  }
 }
 
 spec fn Layers.is_seen(self, bus: Bus) -> Bool {

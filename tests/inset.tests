@@ -1,7 +1,7 @@
 // The cases of the ticket that added the inset, as the package's users see them.
 import ../src/plain { line_of }
 import ../studio {
-  Button, Corner, Counts, Inset, InsetMode, InsetSize, Pixel, Setup, Shape, Side, Studio,
+  Button, Corner, Counts, Inset, InsetMode, InsetSize, Pixel, Setup, Shape, Side, Source, Studio,
 }
 
 const red: Pixel = 0xf800
@@ -230,4 +230,64 @@ test "an inset that's wholly behind a letter has a dark lamp" {
     expect [9, 10, 11].count(row => program[7 * row + 1] == white) == covered
     expect lamps(mixer) == [true, covered < 3, false]
   }
+}
+
+// Runs up to the top line of the third picture, in which camera 0 has a frame that began 130 lines
+// ago, and camera 1 has one that began 200 lines ago. The buttons act on that picture.
+fn delay_after(edit mixer: Studio, buttons: [Button]) -> Size {
+  for (camera, wait) in [(1, 40), (0, 70)] {
+    _ = scan(edit mixer, wait)
+    mixer.receive_line(camera, 0, 0, line_of(List.filled(160, blue)))
+  }
+
+  _ = scan(edit mixer, 130)
+  for camera in 0..2 {
+    for row in 1..120 {
+      mixer.receive_line(camera, 0, row, line_of(List.filled(160, blue)))
+    }
+  }
+
+  for button in buttons { mixer.press(button) }
+  _ = scan(edit mixer, 1)
+  mixer.sound_delay()
+}
+
+test "the sound only follows the inset when no camera can be seen in the main picture" {
+  var mixer = empty_studio()
+  put_on_air(edit mixer, signer)
+  (program, delay) = each((Source.camera(0), 2080), (Source.black, 3200), (Source.camera(2), 3200))
+  expect delay_after(edit mixer, [:program(program)]) == delay
+  expect lamps(mixer) == [delay == 2080, true, false]
+}
+
+test "the sound doesn't follow an inset that's off or cued" {
+  var mixer = empty_studio()
+  mode = each(InsetMode.off, InsetMode.cued)
+  expect delay_after(edit mixer, [:program(:black), :choose_inset(signer), :inset(mode)]) == 2880
+}
+
+test "the sound follows a camera that fades up beneath the inset" {
+  var mixer = empty_studio()
+  put_on_air(edit mixer, signer)
+  expect delay_after(edit mixer, [:program(:black), :preview(:camera(0)), :auto(:dissolve, 2)])
+    == 2080
+}
+
+test "an outgoing camera that's only seen in the inset doesn't lead the incoming one" {
+  // The inset covers the bottom seven rows, and the wipe has the top nine by its third picture.
+  var mixer = empty_studio(3, 15)
+  put_on_air(edit mixer, Inset { source: :camera(0), corner: :bottom_left, size: :third })
+  mixer.press(:preview(:camera(1)))
+  mixer.press(:auto(:wipe(:top_to_bottom), 5))
+  for frame, delay in [2880, 10 * 128, 5 * 128, 5 * 128] {
+    _ = scan(edit mixer, 1)
+    expect mixer.sound_delay() == delay
+    _ = scan(edit mixer, 4)
+    send(edit mixer, 0, frame, red)
+    _ = scan(edit mixer, 5)
+    send(edit mixer, 1, frame, blue)
+    _ = scan(edit mixer, 5)
+  }
+
+  expect lamps(mixer) == [true, true, false]
 }
