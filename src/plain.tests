@@ -1,4 +1,5 @@
 // Slow and obvious versions of the pixel code, for tests to compare it with.
+import ./inset { Inset }
 import ./picture { Shape }
 import ./transition { Effect }
 
@@ -43,4 +44,24 @@ pub fn plain_weight(effect: Effect, done: Int, frames: Int, shape: Shape, x: Int
   }
 
   if is_open { 32 } else { 0 }
+}
+
+// Where a pixel is, and for one in the inset's picture, the pixels of the source that it's made of.
+pub type InsetPlace = outside | border | inside(List<(Int, Int)>)
+
+pub fn plain_place(inset: Inset?, shape: Shape, x: Int, y: Int) -> InsetPlace {
+  Inset { corner, size, .. } = inset else return :outside
+  n = Int(size) + 2
+  (width, height) = (shape.width / n, shape.height / n)
+  (is_right, is_bottom) = (corner.name.ends_with("right"), corner.name.starts_with("bottom"))
+
+  // These count from the border's outer corner toward the middle of the picture.
+  across = (if is_right { shape.width - 1 - x } else { x }) - shape.width / 16
+  down = (if is_bottom { shape.height - 1 - y } else { y }) - shape.height / 16
+  if across < 0 or across > width + 1 or down < 0 or down > height + 1 { return :outside }
+  if across == 0 or across == width + 1 or down == 0 or down == height + 1 { return :border }
+
+  column = if is_right { width - across } else { across - 1 }
+  row = if is_bottom { height - down } else { down - 1 }
+  :inside(List.filled_by(n * n, at => (n * column + at % n, n * row + at / n)))
 }

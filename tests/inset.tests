@@ -1,5 +1,5 @@
 // The cases of the ticket that added the inset, as the package's users see them.
-import ../src/plain { line_of }
+import ../src/plain { line_of, plain_mean, plain_place }
 import ../studio {
   Button, Corner, Counts, Inset, InsetMode, InsetSize, Pixel, Setup, Shape, Side, Source, Studio,
 }
@@ -290,4 +290,35 @@ test "an outgoing camera that's only seen in the inset doesn't lead the incoming
   }
 
   expect lamps(mixer) == [true, true, false]
+}
+
+type Small = Int where 1 <= it <= 50
+
+// The studio of the slow model is too small to have gaps.
+test "in a studio of any shape, an inset is refused or is where the plain layout puts it" (
+  width: Small,
+  height: Small,
+  corner: Corner,
+  size: InsetSize,
+) {
+  var mixer = ready_studio(width, height)
+  inset = Inset { source: :camera(1), corner, size }
+  if min(width, height) < max(Int(size) + 2, 3) {
+    expect mixer.press(:choose_inset(inset)) fails :inset_has_no_pixels | :no_room_for_inset
+    return
+  }
+
+  frame = List.filled_by(width * height, at => u16.wrap(at * 40_503))
+  for row in 0..height {
+    mixer.receive_line(1, 1, row, line_of(frame[width * row..width * (row + 1)]))
+  }
+
+  put_on_air(edit mixer, inset)
+  expect scan(edit mixer, height).program == List.filled_by(width * height, at => {
+    match plain_place(inset, mixer.setup.shape, at % width, at / width) {
+      :outside => red
+      :border => white
+      :inside(block) => plain_mean(block.map(((x, y)) => frame[width * y + x]))
+    }
+  })
 }

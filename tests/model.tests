@@ -1,10 +1,10 @@
 // Tests of the whole studio, as its users see it, against a slow model that keeps every frame.
 import random
 import ../src/caption { Caption }
-import ../src/plain { line_of, plain_blend, plain_weight }
+import ../src/plain { InsetPlace, line_of, plain_blend, plain_mean, plain_place, plain_weight }
 import ../studio {
-  Button, CaptionMode, Counts, Effect, Inset, InsetMode, LipSync, Setup, Shape, Source, Studio,
-  Wipe,
+  Button, CaptionMode, Corner, Counts, Effect, Inset, InsetMode, InsetSize, LipSync, Setup, Shape,
+  Source, Studio, Wipe,
 }
 
 const shape = Shape { width: 7, height: 13 }
@@ -71,19 +71,11 @@ fn Model.begin_picture(edit self) {
 // Returns the age in samples of the picture that the sound has to follow, if there is one.
 fn Model.picture_delay(self) -> Int? {
   if @setup.lip_sync == :steady { return none }
-  for source in [@live.program, @live.preview] {
-    if source is :camera(camera) and @is_lit(camera) {
-      shown = @cameras[camera].shown
-      frame = try shown.last()
-      if shown.count(each => each == frame) > 1 { return none }
-      return min(
-        @tape.size - try @cameras[camera].first_sample.get(frame),
-        3 * @setup.samples_per_frame,
-      )
-    }
-  }
-
-  none
+  camera = try @cameras_seen().first()
+  shown = @cameras[camera].shown
+  frame = try shown.last()
+  if shown.count(each => each == frame) > 1 { return none }
+  min(@tape.size - try @cameras[camera].first_sample.get(frame), 3 * @setup.samples_per_frame)
 }
 
 fn Model.sound(edit self, microphone: [i16]) -> List<i16> {
@@ -97,9 +89,22 @@ fn Model.sound(edit self, microphone: [i16]) -> List<i16> {
   })
 }
 
-fn Model.source_pixel(self, source: Source, x: Int) -> u16 {
+fn Model.source_pixel(self, source: Source, x: Int, y: Int) -> u16 {
   :camera(camera) = source else return 0
-  color(camera, @cameras[camera].shown.last() else return 0, x, @row)
+  color(camera, @cameras[camera].shown.last() else return 0, x, y)
+}
+
+fn Model.inset_place(self, x: Int, y: Int, is_on: Bool) -> InsetPlace {
+  if is_on { plain_place(@live.inset, shape, x, y) } else { :outside }
+}
+
+fn Model.with_inset(self, pixel: u16, x: Int, is_on: Bool) -> u16 {
+  inset = @live.inset else return pixel
+  match @inset_place(x, @row, is_on) {
+    :outside => pixel
+    :border => 0xffff
+    :inside(block) => plain_mean(block.map(at => @source_pixel(inset.source, at.0, at.1)))
+  }
 }
 
 fn Model.weight(self, x: Int, y: Int) -> Int {
@@ -114,28 +119,40 @@ fn Model.keyed(self, pixel: u16, x: Size, is_on: Bool) -> u16 {
 
 fn Model.program_line(self) -> List<u8> {
   line_of(List.filled_by(shape.width, x => {
-    (from, to) = (@source_pixel(@live.program, x), @source_pixel(@live.preview, x))
-    @keyed(plain_blend(from, to, @weight(x, @row)), x, @live.mode == :on_air)
+    (from, to) = (@source_pixel(@live.program, x, @row), @source_pixel(@live.preview, x, @row))
+    mixed = plain_blend(from, to, @weight(x, @row))
+    @keyed(@with_inset(mixed, x, @live.inset_mode == :on_air), x, @live.mode == :on_air)
   }))
 }
 
 fn Model.preview_line(self) -> List<u8> {
-  line_of(
-    List.filled_by(shape.width, x => @keyed(@source_pixel(@live.preview, x), x, @live.mode != :off))
-  )
+  line_of(List.filled_by(shape.width, x => {
+    behind = @source_pixel(@live.preview, x, @row)
+    @keyed(@with_inset(behind, x, @live.inset_mode != :off), x, @live.mode != :off)
+  }))
 }
 
-fn Model.is_lit(self, camera: Size) -> Bool {
-  if @cameras[camera].shown.is_empty() { return false }
+// Returns whichever of the outgoing source, the incoming source and the inset are cameras that have
+// a frame and can be seen in that role, in that order.
+fn Model.cameras_seen(self) -> List<Size> {
+  var seen = [Source.black; 3]
   for y in 0..shape.height {
     for x in 0..shape.width {
       if @live.mode == :on_air and @live.caption.hides(x, y) { continue }
-      if @live.program == :camera(camera) and @weight(x, y) < 32 { return true }
-      if @live.preview == :camera(camera) and @weight(x, y) > 0 { return true }
+      match @inset_place(x, y, @live.inset_mode == :on_air) {
+        :outside => {
+          if @weight(x, y) < 32 { seen[0] = @live.program }
+          if @weight(x, y) > 0 { seen[1] = @live.preview }
+        }
+        :border => {}
+        :inside(_) => if @live.inset is some(inset) { seen[2] = inset.source }
+      }
     }
   }
 
-  false
+  seen.filter_map(source => {
+    if source is :camera(camera) and not @cameras[camera].shown.is_empty() { camera } else { none }
+  })
 }
 
 // A frame is dropped if it wasn't shown and no longer can be.
@@ -167,9 +184,19 @@ fn send_line(
   if camera.arrived.count(each => each == frame) == shape.height { camera.whole.push(frame) }
 }
 
-fn any_button(edit rng: random.Rng) -> Button {
+fn any_source(edit rng: random.Rng) -> Source {
   pick = rng.below(cameras + 1)
-  source: Source = if pick < cameras { :camera(pick) } else { :black }
+  if pick < cameras { :camera(pick) } else { :black }
+}
+
+fn any_inset_button(edit rng: random.Rng) -> Button {
+  if rng.below(2) == 0 { return :inset(InsetMode.all[rng.below(3)]) }
+  (corner, size) = (Corner.all[rng.below(4)], InsetSize.all[rng.below(3)])
+  :choose_inset(Inset { source: any_source(edit rng), corner, size })
+}
+
+fn any_button(edit rng: random.Rng) -> Button {
+  source = any_source(edit rng)
   match rng.below(8) {
     0 => :program(source)
     1 | 2 => :preview(source)
@@ -209,6 +236,12 @@ test "cameras, losses and buttons in any order give the model's pictures, sound,
       model.desk.press(button)
     }
 
+    if rng.below(15) == 0 {
+      button = any_inset_button(edit rng)
+      mixer.press(button)
+      model.desk.press(button)
+    }
+
     if line == 0 or rng.below(40) == 0 {
       text = "{Char(u8(32 + rng.below(95)))}"
       mixer.load_caption([text])
@@ -223,8 +256,9 @@ test "cameras, losses and buttons in any order give the model's pictures, sound,
     expect program == model.program_line() and preview == model.preview_line()
     expect sound == model.sound(microphone) and mixer.sound_delay() == model.delays.last()
     if model.row % 6 == 0 {
+      seen = model.cameras_seen()
       for index, camera in model.cameras {
-        expect mixer.is_lamp_lit(index) == model.is_lit(index)
+        expect mixer.is_lamp_lit(index) == seen.has(index)
         expect mixer.counts(index) == camera.counts()
       }
     }
@@ -234,17 +268,24 @@ test "cameras, losses and buttons in any order give the model's pictures, sound,
 }
 
 // Returns each picture of a transition between two flat colors, with its lamps.
-fn transition_between(colors: [u16; 2], effect: Effect, text: Str) -> List<(List<u8>, [Bool; 2])> {
+fn transition_between(
+  colors: [u16; 2],
+  effect: Effect,
+  text: Str,
+  inset: Inset?,
+) -> List<(List<u8>, [Bool; 2])> {
   var mixer = Studio.new(Setup { shape, cameras: 2, samples_per_frame: 0 })
   for camera, fill in colors {
     for row in 0..shape.height { mixer.receive_line(camera, 0, row, line_of([fill; 7])) }
   }
 
   mixer.load_caption([text])
+  if inset is some(chosen) { mixer.press(:choose_inset(chosen)) }
   for button in [
     Button.program(:camera(0)),
     :preview(:camera(1)),
     :caption(:on_air),
+    :inset(:on_air),
     :auto(effect, 40),
   ] {
     mixer.press(button)
@@ -266,10 +307,17 @@ fn transition_between(colors: [u16; 2], effect: Effect, text: Str) -> List<(List
 // program.
 test "a lamp is lit exactly when what's in front of its camera changes the program" {
   effect = each(Wipe.all.map(wipe => Effect.wipe(wipe)) + [Effect.dissolve])
-  text = each(" ", "I", "#", "B")
-  dark = transition_between([0, 0], effect, text)
+  text = each(" ", "I", "#", "B", "p")
+  inset: Inset? = each(
+    none,
+    Inset { source: :black, corner: :top_left, size: :half },
+    Inset { source: :camera(0), corner: :bottom_right, size: :half },
+    Inset { source: :camera(1), corner: :bottom_left, size: :quarter },
+  )
+
+  dark = transition_between([0, 0], effect, text, inset)
   for camera, colors in [[u16(0xffff), 0], [u16(0), 0xffff]] {
-    for frame, (picture, lamps) in transition_between(colors, effect, text) {
+    for frame, (picture, lamps) in transition_between(colors, effect, text, inset) {
       expect lamps[camera] == (picture != dark[frame].0)
     }
   }
