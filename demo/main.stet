@@ -1,7 +1,7 @@
 // Rehearses a short service with three cameras, and records what the operator would see and hear.
 // The preview is on the left, the program is on the right, and the cameras' lamps are below them.
 import io
-import studio { Button, Pixel, Setup, Shape, Studio, pixel_at, rgb, set_pixel }
+import studio { Button, Inset, Pixel, Setup, Shape, Studio, pixel_at, rgb, set_pixel }
 import studio/simulation { CameraClock, Shot, Simulation }
 import ./church
 import ./recording
@@ -50,11 +50,16 @@ const running_order: List<(Int, Cue)> = [
   (95, :press(:caption(:cued))),
   (125, :press(:auto(:wipe(:left_to_right), 25))),
   (155, :press(:caption(:on_air))),
+  (180, :press(:choose_inset(Inset { source: :camera(1), corner: :top_right, size: :third }))),
+  (180, :press(:inset(:cued))),
   (200, :press(:caption(:off))),
   (205, :press(:cut)),
   (210, :press(:preview(:camera(0)))),
+  (215, :press(:inset(:on_air))),
   (230, :press(:auto(:wipe(:diamond), 25))),
   (260, :press(:preview(:black))),
+  (260, :press(:choose_inset(Inset { source: :camera(1), corner: :bottom_right, size: :half }))),
+  (275, :press(:inset(:off))),
   (275, :press(:auto(:dissolve, 20))),
 ]
 

@@ -9,6 +9,12 @@ cd "$work"
 cat report
 
 grep -qx 'picture 60: lamps wide and bell, sound 70 ms late' report
+
+# The pulpit is in the inset, which is cued at 180, and on air from 215 until 275.
+grep -qx 'picture 205: lamps bell, sound 71 ms late' report
+grep -qx 'picture 215: lamps pulpit and bell, sound 68 ms late' report
+grep -qx 'picture 275: lamps wide, sound 70 ms late' report
+
 grep -qx 'wide: 0 dropped, 0 repeated' report
 grep -qx 'pulpit: 2 dropped, 0 repeated' report
 grep -qx 'bell: 0 dropped, 2 repeated' report
