@@ -9,3 +9,9 @@ stet build bench/main.stet -o "$work/bench"
 "$work/bench" 65535 120 2 30
 "$work/bench" 160 65535 2 30
 "$work/bench" 1 1 100 9000
+
+# The same with an inset on air.
+"$work/bench" 160 120 4 90000 third
+"$work/bench" 65535 120 2 30 half
+"$work/bench" 160 65535 2 30 quarter
+"$work/bench" 3 3 100 9000 third
