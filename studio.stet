@@ -9,6 +9,7 @@ must only panic explicitly
 
 part proofs/studio
 
+import hint
 import ./src/caption { Caption, has_room, is_printable }
 import ./src/delay_line { DelayLine, is_faded }
 import ./src/frame_store { FrameStore, SentLine }
@@ -324,7 +325,7 @@ pub fn Studio.scan_line(
   claim if @row == 0 { @sound.fade_left == 0 }
 
   if @row == 0 { @begin_picture() }
-  @shrink_inset()
+  if @scene.panel().inset_mode != :off { @shrink_inset() }
   outgoing = @source_line(@scene.panel().program)
   incoming = @source_line(@scene.panel().preview)
   @scene.render(@row, outgoing, incoming, @inset_line, edit program, edit preview)
@@ -431,6 +432,9 @@ fn Studio.shrink_inset(edit self) {
       }
     }
   }
+
+  // Inlined, this slows every line down, even with the inset off.
+  hint.no_inline()
 
   chosen = @scene.panel().preview_inset() else return
   area = inset.area_of(chosen, @setup.shape)
