@@ -36,10 +36,21 @@ inline fn mean_of_block(store: FrameStore, n: BlockSide, left: Size, top: Size) 
   require left + n <= store.shape.width, top + n <= store.shape.height
   claim result == block_color(store.frame_on_show(), n, left, top)
 
+  spec frame = store.frame_on_show()
   var red = 0, green = 0, blue = 0
   for down in 0..n {
+    invariant red == block_total(frame, :red, left, top, n, down) and 0 <= red <= 31 * n * down
+    invariant green == block_total(frame, :green, left, top, n, down)
+      and 0 <= green <= 63 * n * down
+    invariant blue == block_total(frame, :blue, left, top, n, down) and 0 <= blue <= 31 * n * down
+
+    spec above = (red, green, blue)
     line = store.line(top + down)
     for across in 0..n {
+      invariant red == above.0 + row_total(frame, :red, left, top + down, across)
+      invariant green == above.1 + row_total(frame, :green, left, top + down, across)
+      invariant blue == above.2 + row_total(frame, :blue, left, top + down, across)
+
       pixel = Int(pixel_at(line, left + across))
       red += pixel / 2048
       green += pixel / 32 % 64
