@@ -573,3 +573,37 @@ pub proof fn a_lit_camera_can_be_seen(studio: Studio, camera: Size) {
 
   scene.seen_changes_something(studio.scene, :camera(camera))
 }
+
+// The inset never changes a pixel outside its border, compared with having no inset at all.
+pub proof fn an_inset_stays_inside_its_border(studio: Studio, bare: Studio, x: Int, row: Int) {
+  require bare.is_without_inset(studio)
+  require if studio.scene.panel().inset is some(chosen) {
+    not chosen.covers(studio.setup.shape, x, row)
+  }
+
+  claim studio.program_color(x, row) == bare.program_color(x, row)
+  claim studio.preview_color(x, row) == bare.preview_color(x, row)
+}
+
+// Until it's on air, the inset changes no pixel of the program, no lamp, and not which camera the
+// sound follows. By `scan_line`'s claims, that camera is all that the sound takes from the picture.
+pub proof fn an_inset_off_air_changes_nothing(
+  studio: Studio,
+  bare: Studio,
+  camera: Size,
+  x: Int,
+  row: Int,
+) {
+  require bare.is_without_inset(studio), studio.scene.panel().inset_mode is :off | :cued
+  claim studio.program_color(x, row) == bare.program_color(x, row)
+  claim if camera < studio.setup.cameras { studio.is_lamp_lit(camera) == bare.is_lamp_lit(camera) }
+  claim studio.followed_camera() == bare.followed_camera()
+}
+
+// Whether this studio is on the same picture as another, but with no inset chosen.
+spec fn Studio.is_without_inset(self, other: Studio) -> Bool {
+  @setup == other.setup
+    and identical(@stores, other.stores)
+    and identical(@scene.caption(), other.scene.caption())
+    and @scene.panel() == Panel { ..other.scene.panel(), inset: none, inset_mode: :off }
+}

@@ -96,6 +96,13 @@ pub spec fn Inset.top(self, shape: Shape) -> Int {
   shape.height - shape.height / 16 - 1 - shape.height / @n()
 }
 
+// The inset is never cut off, and keeps at least its gaps from all four edges.
+pub proof fn an_inset_keeps_its_distance(inset: Inset, shape: Shape, x: Int, row: Int) {
+  require inset.fits(shape), inset.covers(shape, x, row)
+  claim shape.width / 16 <= x < shape.width - shape.width / 16
+  claim shape.height / 16 <= row < shape.height - shape.height / 16
+}
+
 // Whether a studio of this shape can show the inset. Three pixels each way are room enough.
 pub spec fn Inset.fits(self, shape: Shape) -> Bool {
   shape.width / @n() > 0 and shape.height / @n() > 0 and shape.width >= 3 and shape.height >= 3

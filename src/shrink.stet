@@ -1,5 +1,7 @@
 // Shrinks a camera's frame. Each pixel is the mean of a square block, and not a sample from it, so
 // that fine detail doesn't flicker as it moves.
+part proofs/shrink
+
 import ./frame_store { FrameStore, SentLine }
 import ./pixels { Pixel, color_at, pixel_at, set_pixel }
 
@@ -93,14 +95,16 @@ spec fn block_total(
 
 spec fn row_total(frame: [SentLine], channel: Channel, left: Int, row: Int, columns: Int) -> Int {
   if columns <= 0 { return 0 }
-  color = frame_color(frame, left + columns - 1, row)
-  level = match channel {
+  row_total(frame, channel, left, row, columns - 1)
+    + level(frame_color(frame, left + columns - 1, row), channel)
+}
+
+spec fn level(color: Int, channel: Channel) -> Int {
+  match channel {
     :red => color / 2048
     :green => color / 32 % 64
     :blue => color % 32
   }
-
-  row_total(frame, channel, left, row, columns - 1) + level
 }
 
 // A pixel of a frame, as its camera sent it. It's black if there's no frame.
