@@ -20,7 +20,6 @@ pub proof fn a_flat_block_keeps_its_color(
     mean_level(frame, channel, n, left, top) == level(color, channel)
   } by {
     flat_rows(frame, channel, left, top, n, n, color)
-    cases n
   }
 }
 
