@@ -9,8 +9,8 @@ None.
 2. A camera's lamp is lit exactly when some of that camera is in the program, inset included.
 3. Every frame that's repeated or dropped is counted once, against the camera that it came from.
 4. What I hear was recorded when the picture that I see was shot, unless that picture is a repeat or
-   over three frames old, or the sound is `:steady`. If I see several cameras, that's true of the one
-   that the sound follows.
+   over three frames old, or the sound is `:steady`. If I see several cameras, that's true of the
+   one that the sound follows.
 5. A button never changes a picture partway down. It acts on the next whole picture.
 6. Once the studio is set up, it asks for no more memory, however long the service runs.
 7. The inset never changes a pixel outside its border. While it's off or cued, it changes nothing on
@@ -44,12 +44,12 @@ None.
 - A new studio's inset is off, and shows nothing in any mode until one is chosen. Choosing again
   while it's on air changes it on air. Its camera may be on the program or the preview too.
 - With n as 2, 3 or 4, the inset's picture is the studio's width and height divided by n, rounded
-  down. Each pixel is the mean of an n by n block of the source, counted from the top left, with each
-  channel rounded to the nearest level, halves up. Columns and rows that are left over aren't used.
-  A camera with no whole frame yet gives black.
+  down. Each pixel is the mean of an n by n block of the source, counted from the top left, with
+  each channel rounded to the nearest level, halves up. Columns and rows that are left over aren't
+  used. A camera with no whole frame yet gives black.
 - A white border, one pixel thick, goes around the outside of that picture. Its gap to the nearest
-  side is a sixteenth of the studio's width, and to the top or bottom a sixteenth of its height, both
-  rounded down.
+  side is a sixteenth of the studio's width, and to the top or bottom a sixteenth of its height,
+  both rounded down.
 - The inset lies over the main picture, and under the caption's band and letters. Cuts and
   transitions go on beneath it, and leave it and its settings alone.
 - An inset on air lights its camera's lamp, if that camera has a frame and some of the inset's
@@ -61,8 +61,8 @@ None.
   frame at a cut, a drop or a repeat, and is a frame out for the one picture that's repeated.
   `:steady` never skips, but can be half a frame out.
 - Tracking sound follows the first of these that's a camera with a frame and can be seen in that
-  role: the outgoing source, the incoming source, the inset on air. If there's none, or that camera's
-  picture is a repeat, the delay stays as it was.
+  role: the outgoing source, the incoming source, the inset on air. If there's none, or that
+  camera's picture is a repeat, the delay stays as it was.
 - The sound's delay starts at a frame and a half, and is never more than three frames, even for a
   picture that's older. A change of delay is crossfaded over the first eighth of a picture.
 - A picture is at most 65,535 pixels each way, and all cameras have the studio's size.

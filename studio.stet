@@ -18,11 +18,10 @@ import ./src/panel
 import ./src/picture
 import ./src/pixels { color_at }
 import ./src/scene { Role, Scene }
-import ./src/transition
 import ./src/shrink { block_color, frame_color, shrink_line }
+import ./src/transition
 
 pub type BlockSide = shrink.BlockSide
-
 pub type Button = panel.Button
 pub type CaptionError = caption.CaptionError
 pub type CaptionMode = panel.CaptionMode
