@@ -9,7 +9,6 @@ must only panic explicitly
 
 part proofs/studio
 
-import hint
 import ./src/caption { Caption, has_room, is_printable }
 import ./src/delay_line { DelayLine, is_faded }
 import ./src/frame_store { FrameStore, SentLine }
@@ -422,7 +421,8 @@ fn Studio.source_line(self, source: Source) -> [u8] {
 }
 
 // Fills the columns of `inset_line` that the inset's picture takes in this row, if there are any.
-fn Studio.shrink_inset(edit self) {
+// As a `simd` function it isn't inlined, which would slow every line down even with the inset off.
+simd fn Studio.shrink_inset(edit self) {
   claim identical(self, Studio { ..old self, inset_line: @inset_line })
   claim if @scene.panel().preview_inset() is some(chosen) {
     every x in 0..@setup.shape.width {
@@ -431,9 +431,6 @@ fn Studio.shrink_inset(edit self) {
       }
     }
   }
-
-  // Inlined, this slows every line down, even with the inset off.
-  hint.no_inline()
 
   chosen = @scene.panel().preview_inset() else return
   area = inset.area_of(chosen, @setup.shape)
