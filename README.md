@@ -72,7 +72,7 @@ A `Simulation` calls your `shoot` function for each line that a camera owes, wit
 - A pixel is RGB565, in two bytes with the low one first. Use `rgb`, `to_rgb`, `pixel_at` and `set_pixel`.
 - By default the sound takes the delay of the camera on air, so it can skip at a cut. For music, set `lip_sync: :steady` in the Setup. That never skips, but can be half a frame out, or a frame and a half if you send each frame's lines all at once.
 
-An hour of captioned transitions among four 160 by 120 cameras takes about 2 seconds on one core (bench/main.stet), or 3 with an inset.
+An hour of captioned transitions among four 160 by 120 cameras takes about 2 seconds on one core (bench/main.stet), or up to 4 with an inset.
 
 ## What's proved
 The claims on a call are about one that returns.
