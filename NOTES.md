@@ -15,6 +15,8 @@ None.
 6. Once the studio is set up, it asks for no more memory, however long the service runs.
 7. The inset never changes a pixel outside its border. While it's off or cued, it changes nothing on
    air: picture, sound or lamps.
+8. Every pixel of a solid band is navy, or the white of a letter.
+9. Whether the band is solid or see-through changes no pixel outside it.
 
 ## Other rules
 - Every camera's repeats and drops are counted, whether or not it's on air, and a frame counts once
@@ -30,8 +32,8 @@ None.
 - A Simulation can use a studio that has had other frames. If a frame is sent by hand while the
   simulated camera is partway through one, that one is dropped, and the camera carries on.
 - A camera that's selected but can't be seen has a dark lamp. That's so until its first whole frame
-  has arrived, and while a wipe, the inset with its border or a caption's letters hide all of it.
-  The sound isn't tied to any camera, so it never lights a lamp.
+  has arrived, and while a wipe, the inset with its border, a caption's letters or a solid band
+  hide all of it. The sound isn't tied to any camera, so it never lights a lamp.
 - Any weight in a dissolve, or in an inset's mean, counts as being seen, even if it rounds away.
 - A camera that stops stays on its last frame, with its lamp lit if it's on air.
 - The last picture of a transition is all the incoming source, and the buses swap there. So an
@@ -41,6 +43,12 @@ None.
 - The preview shows the preview bus, the inset and the caption, and never the transition.
 - A caption that doesn't fit, or has a character that the font lacks, is refused whole. Loading
   text while the caption is on air changes it on air.
+- A new studio's band is see-through, and only the band's own button changes that. It's never
+  refused, and pressing it while the caption is on air changes the band on air.
+- A solid band is navy, (0, 0, 8) in levels of red, green and blue. It takes the same rows as the
+  see-through one, across the whole width, wherever the caption is shown. A caption with no lines
+  has no band of either kind.
+- Nothing under a solid band on air counts as being seen, for the lamps or for the sound.
 - A new studio's inset is off, and shows nothing in any mode until one is chosen. Choosing again
   while it's on air changes it on air. Its camera may be on the program or the preview too.
 - With n as 2, 3 or 4, the inset's picture is the studio's width and height divided by n, rounded
@@ -53,7 +61,7 @@ None.
 - The inset lies over the main picture, and under the caption's band and letters. Cuts and
   transitions go on beneath it, and leave it and its settings alone.
 - An inset on air lights its camera's lamp, if that camera has a frame and some of the inset's
-  picture isn't under a letter.
+  picture isn't under a letter or a solid band.
 - An inset is refused if it names a missing camera, if its picture would have no pixels, or if it
   wouldn't fit with its border and gaps. The refusal gives the first of those reasons that applies.
 - A frame counts as shot when its top line arrives. Any time before that isn't in the sound's delay.
