@@ -20,6 +20,7 @@ import ./src/scene { Role, Scene }
 import ./src/shrink { block_color, frame_color, shrink_line }
 import ./src/transition
 
+pub type Band = caption.Band
 pub type BlockSide = shrink.BlockSide
 pub type Button = panel.Button
 pub type CaptionError = caption.CaptionError

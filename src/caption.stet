@@ -19,6 +19,9 @@ const padding = 3
 const band_color: u64 = 0x0008_0008_0008_0008
 const band_weight = 16
 
+// Whether the picture shows through the band behind the letters.
+pub type Band = see_through | solid
+
 // How many characters fit across the picture, and how many lines fit down it.
 pub data CaptionRoom { columns: Size, lines: Size }
 

@@ -1,4 +1,5 @@
 // The mixer's control panel: which sources are selected, and what its buttons do.
+import ./caption { Band }
 import ./inset { Inset }
 import ./picture { Shape }
 import ./transition { Effect, Frames, Transition }
@@ -18,6 +19,7 @@ pub type Button =
   | cut                   // Swaps the program and the preview, and ends any transition.
   | auto(Effect, Frames)  // Makes that swap gradually, unless a transition is already running.
   | caption(CaptionMode)
+  | band(Band)           // Sets the caption's band, whether or not it's being shown.
   | choose_inset(Inset)  // Sets what the inset is, whether or not it's being shown.
   | inset(InsetMode)
 
@@ -26,6 +28,7 @@ pub data Panel {
   preview: Source = :black,
   transition: Transition? = none,
   caption: CaptionMode = :off,
+  band: Band = :see_through,
   inset: Inset? = none,
   inset_mode: InsetMode = :off,
 }
@@ -39,6 +42,7 @@ pub fn Panel.press(edit self, button: Button) {
     :cut => @cut()
     :auto(effect, frames) => if @transition is none { @transition = Transition { effect, frames } }
     :caption(mode) => @caption = mode
+    :band(band) => @band = band
     :choose_inset(chosen) => @inset = chosen
     :inset(mode) => @inset_mode = mode
   }
@@ -86,6 +90,7 @@ pub spec fn Panel.pressed(self, button: Button) -> Panel {
       transition: @transition else Transition { effect, frames },
     }
     :caption(mode) => Panel { ..self, caption: mode }
+    :band(band) => Panel { ..self, band }
     :choose_inset(chosen) => Panel { ..self, inset: chosen }
     :inset(mode) => Panel { ..self, inset_mode: mode }
   }
@@ -113,6 +118,6 @@ pub spec fn Button.fits(self, cameras: Int, shape: Shape) -> Bool {
   match self {
     :program(source) | :preview(source) => source.fits(cameras)
     :choose_inset(chosen) => chosen.source.fits(cameras) and chosen.fits(shape)
-    :cut | :auto(_, _) | :caption(_) | :inset(_) => true
+    :cut | :auto(_, _) | :caption(_) | :band(_) | :inset(_) => true
   }
 }

@@ -3,8 +3,8 @@ import random
 import ../src/caption { Caption }
 import ../src/plain { InsetPlace, line_of, plain_blend, plain_mean, plain_place, plain_weight }
 import ../studio {
-  Button, CaptionMode, Corner, Counts, Effect, Inset, InsetMode, InsetSize, LipSync, Setup, Shape,
-  Source, Studio, Wipe,
+  Band, Button, CaptionMode, Corner, Counts, Effect, Inset, InsetMode, InsetSize, LipSync, Setup,
+  Shape, Source, Studio, Wipe,
 }
 
 const shape = Shape { width: 7, height: 13 }
@@ -30,6 +30,7 @@ data Desk {
   frames: Int = 1,
   done: Int = 0,
   mode: CaptionMode = :off,
+  band: Band = :see_through,
   caption: Caption = Caption.new(shape),
   inset: Inset? = none,
   inset_mode: InsetMode = :off,
@@ -52,6 +53,7 @@ fn Desk.press(edit self, button: Button) {
     :cut => (@program, @preview, @effect) = (@preview, @program, none)
     :auto(effect, frames) => if @effect is none { (@effect, @frames, @done) = (effect, frames, 0) }
     :caption(mode) => @mode = mode
+    :band(band) => @band = band
     :choose_inset(inset) => @inset = inset
     :inset(mode) => @inset_mode = mode
   }
