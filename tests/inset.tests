@@ -1,40 +1,17 @@
 // The cases of the ticket that added the inset, as the package's users see them.
 import ../src/plain { line_of, plain_mean, plain_place }
 import ../studio {
-  Button, Corner, Counts, Inset, InsetMode, InsetSize, Pixel, Setup, Shape, Side, Source, Studio,
+  Button, Corner, Counts, Inset, InsetMode, InsetSize, Pixel, Side, Source, Studio,
 }
-
-const red: Pixel = 0xf800
-const green: Pixel = 0x07e0
-const blue: Pixel = 0x001f
-const yellow: Pixel = 0xffe0
-const white: Pixel = 0xffff
-
-data Pictures { program: List<Pixel> = [], preview: List<Pixel> = [] }
-
-fn scan(edit mixer: Studio, rows: Size = 120) -> Pictures {
-  var pictures = Pictures {}
-  for _ in 0..rows {
-    var program = List.filled(mixer.setup.shape.line_size(), u8(0xaa)), preview = copy program
-    var sound = List.filled(mixer.samples_in_line(), i16(0))
-    mixer.scan_line(copy sound, edit program, edit preview, edit sound)
-    pictures.program.append(program.load_le16s(pixel => pixel))
-    pictures.preview.append(preview.load_le16s(pixel => pixel))
-  }
-
-  pictures
+import ./rig {
+  Pictures, blue, delay_after, empty_studio, flat, green, lamps, levels, red, scan, send, white,
+  yellow,
 }
 
 fn put_on_air(edit mixer: Studio, inset: Inset) {
   mixer.press(:choose_inset(inset))
   mixer.press(:inset(:on_air))
 }
-
-fn levels(r: Int, g: Int, b: Int) -> Pixel { u16(2048 * r + 32 * g + b) }
-
-fn lamps(mixer: Studio) -> List<Bool> { List.filled_by(3, camera => mixer.is_lamp_lit(camera)) }
-
-fn flat(color: Pixel) -> List<Pixel> { List.filled(160 * 120, color) }
 
 // A picture with a flat inset, given the first and last columns and rows of its border.
 fn framed(color: Pixel, on: Pixel, columns: (Int, Int), rows: (Int, Int)) -> List<Pixel> {
@@ -43,19 +20,6 @@ fn framed(color: Pixel, on: Pixel, columns: (Int, Int), rows: (Int, Int)) -> Lis
     if columns.0 < x < columns.1 and rows.0 < y < rows.1 { return color }
     if columns.0 <= x <= columns.1 and rows.0 <= y <= rows.1 { white } else { on }
   })
-}
-
-fn send(edit mixer: Studio, camera: Size, frame: Int, color: Pixel) {
-  line = line_of(List.filled(mixer.setup.shape.width, color))
-  for row in 0..mixer.setup.shape.height { mixer.receive_line(camera, frame, row, line) }
-}
-
-// Camera 0 is on the program, and no camera has sent anything.
-fn empty_studio(width: Side = 160, height: Side = 120) -> Studio {
-  var mixer =
-    Studio.new(Setup { shape: Shape { width, height }, cameras: 3, samples_per_frame: 1920 })
-  mixer.press(:program(:camera(0)))
-  mixer
 }
 
 // The cameras have each sent a frame, of red, blue and green.
@@ -230,26 +194,6 @@ test "an inset that's wholly behind a letter has a dark lamp" {
     expect [9, 10, 11].count(row => program[7 * row + 1] == white) == covered
     expect lamps(mixer) == [true, covered < 3, false]
   }
-}
-
-// Runs up to the top line of the third picture, in which camera 0 has a frame that began 130 lines
-// ago, and camera 1 has one that began 200 lines ago. The buttons act on that picture.
-fn delay_after(edit mixer: Studio, buttons: [Button]) -> Size {
-  for (camera, wait) in [(1, 40), (0, 70)] {
-    _ = scan(edit mixer, wait)
-    mixer.receive_line(camera, 0, 0, line_of(List.filled(160, blue)))
-  }
-
-  _ = scan(edit mixer, 130)
-  for camera in 0..2 {
-    for row in 1..120 {
-      mixer.receive_line(camera, 0, row, line_of(List.filled(160, blue)))
-    }
-  }
-
-  for button in buttons { mixer.press(button) }
-  _ = scan(edit mixer, 1)
-  mixer.sound_delay()
 }
 
 test "the sound only follows the inset when no camera can be seen in the main picture" {
