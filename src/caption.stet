@@ -1,7 +1,7 @@
-// A caption: centered white letters on a see-through band, at the bottom of the picture.
+// A caption: centered white letters on a navy band, at the bottom of the picture.
 //
-// The letters are drawn once, when the text is loaded, so keying a line costs one blend and one
-// "or" for every four pixels.
+// The letters are drawn once, when the text is loaded, so keying a line costs one "or" for every
+// four pixels, and one blend too if the band is see-through.
 import ./font { glyph_height, glyph_width }
 import ./picture { Picture, Shape, Side, is_stencil }
 import ./pixels {
@@ -15,7 +15,7 @@ const cell_height = glyph_height + 1
 // The band above the first line, in dots.
 const padding = 3
 
-// Four pixels of the band's navy blue, which is blended half and half with the picture.
+// Four pixels of the band's navy blue. A see-through band is half that, and half the picture.
 const band_color: u64 = 0x0008_0008_0008_0008
 const band_weight = 16
 
@@ -90,13 +90,17 @@ fn first_unknown(line: Str) -> Char? {
 }
 
 // Puts the caption over one line of a picture.
-pub fn Caption.key(self, row: Size, edit line: [u8]) {
+pub fn Caption.key(self, band: Band, row: Size, edit line: [u8]) {
   require row < @letters.shape.height, line.size == @letters.shape.line_size()
   claim every x in 0..@letters.shape.width {
-    color_at(line, x) == @keyed(color_at(old line, x), x, row)
+    color_at(line, x) == @keyed(band, color_at(old line, x), x, row)
   }
 
-  if @top <= row < @bottom { key_band(@letters.line(row), edit line) }
+  if not (@top <= row < @bottom) { return }
+  match band {
+    :see_through => key_band(@letters.line(row), edit line)
+    :solid => fill_band(@letters.line(row), edit line)
+  }
 }
 
 // Whether a letter hides this pixel of the picture. The band never does.
@@ -149,6 +153,33 @@ inline fn key_pixel(behind: u16, letter: u16) -> u16 {
   u16.wrap(key_word(behind, letter))
 }
 
+// Draws a line of a solid band, which takes nothing from the picture.
+simd fn fill_band(letters: [u8], edit line: [u8]) {
+  require letters.size == line.size
+  proved require is_stencil(letters)
+  claim every x in 0..line.size / 2 { color_at(line, x) == in_solid_band(color_at(letters, x)) }
+
+  words = line.size / 8
+  for word in 0..words {
+    x = 4 * word
+    store_word(edit line, x, fill_word(load_word(letters, x)))
+  }
+
+  for x in 4 * words..line.size / 2 {
+    set_pixel(edit line, x, u16.wrap(fill_word(pixel_at(letters, x))))
+  }
+}
+
+inline fn fill_word(letters: u64) -> u64 {
+  claim every lane in 0..4 {
+    if lane_of(letters, lane) is 0 | 0xffff {
+      lane_of(result, lane) == in_solid_band(lane_of(letters, lane))
+    }
+  } by bits
+
+  band_color | letters
+}
+
 // The part of the picture that a caption may use, measured in the font's dots. Each of those is a
 // square, `dot` pixels wide.
 type Grid { dot: Side, width: Size, height: Size } where width <= 0xffff and height <= 0xffff
@@ -193,10 +224,13 @@ fn Grid.fits(self, shape: Shape) -> Bool {
 }
 
 // What a pixel becomes when the caption is put over it.
-pub spec fn Caption.keyed(self, behind: Int, x: Int, row: Int) -> Int {
+pub spec fn Caption.keyed(self, band: Band, behind: Int, x: Int, row: Int) -> Int {
   if @has_letter(x, row) { return 0xffff }
-  if @top <= row < @bottom { blended(behind, 0x0008, 16) } else { behind }
+  if not @has_band(row) { return behind }
+  if band == :solid { 0x0008 } else { blended(behind, 0x0008, 16) }
 }
+
+pub spec fn Caption.has_band(self, row: Int) -> Bool { @top <= row < @bottom }
 
 pub spec fn Caption.has_letter(self, x: Int, row: Int) -> Bool {
   @top <= row < @bottom and row < @letters.shape.height and color_at(@letters.line(row), x) != 0
@@ -204,6 +238,10 @@ pub spec fn Caption.has_letter(self, x: Int, row: Int) -> Bool {
 
 spec fn in_band(behind: Int, letter: Int) -> Int {
   if letter == 0 { blended(behind, 0x0008, 16) } else { 0xffff }
+}
+
+spec fn in_solid_band(letter: Int) -> Int {
+  if letter == 0 { 0x0008 } else { 0xffff }
 }
 
 // Whether just the first `done` pixels of a line in the band have been keyed.

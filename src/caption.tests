@@ -4,7 +4,7 @@ import ./plain { line_of, plain_blend }
 fn Caption.drawing(self) -> List<Text> {
   List.filled_by(@letters.shape.height, row => {
     var line = List.filled(@letters.shape.line_size(), u8(0))
-    @key(row, edit line)
+    @key(:see_through, row, edit line)
     symbols: List<Text> = line.load_le16s(pixel => match pixel {
       0 => "."
       0xffff => "#"
@@ -97,10 +97,21 @@ test "the picture shows through the band, and not through the letters" (color: u
   caption = caption_of(width, 13, ["W@"])
   for row in 0..13 {
     var line = line_of(behind)
-    caption.key(row, edit line)
+    caption.key(:see_through, row, edit line)
     expect line == line_of(List.filled_by(width, x => {
       if caption.hides(x, row) { 0xffff } else { plain_blend(behind[x], 0x0008, 16) }
     }))
+  }
+}
+
+test "nothing shows through a solid band" (color: u16, extra: u8) {
+  width = 12 + extra % 8
+  caption = caption_of(width, 13, ["W@"])
+  for row in 0..13 {
+    var line = line_of(List.filled_by(width, x => color +% u16(x * 999)))
+    caption.key(:solid, row, edit line)
+    expect line
+      == line_of(List.filled_by(width, x => if caption.hides(x, row) { 0xffff } else { 0x0008 }))
   }
 }
 

@@ -92,11 +92,11 @@ pub fn Scene.render(
 
   @layers.line_mix(row).render(outgoing, incoming, edit program)
   if @panel().program_inset() is some(inset) { inset.draw(@shape(), row, shrunk, edit program) }
-  if @panel().caption == :on_air { @layers.caption.key(row, edit program) }
+  if @panel().caption == :on_air { @layers.caption.key(@panel().band, row, edit program) }
 
   preview.copy_from(incoming)
   if @panel().preview_inset() is some(inset) { inset.draw(@shape(), row, shrunk, edit preview) }
-  if @panel().caption != :off { @layers.caption.key(row, edit preview) }
+  if @panel().caption != :off { @layers.caption.key(@panel().band, row, edit preview) }
 }
 
 fn Layers.line_mix(self, row: Size) -> LineMix {
@@ -188,7 +188,7 @@ pub spec fn Scene.program_color(
     mixed
   }
 
-  if @panel().caption == :on_air { @caption().keyed(behind, x, row) } else { behind }
+  if @panel().caption == :on_air { @caption().keyed(@panel().band, behind, x, row) } else { behind }
 }
 
 pub spec fn Scene.preview_color(self, x: Int, row: Int, incoming: Int, shrunk: Int) -> Int {
@@ -198,7 +198,7 @@ pub spec fn Scene.preview_color(self, x: Int, row: Int, incoming: Int, shrunk: I
     incoming
   }
 
-  if @panel().caption == :off { behind } else { @caption().keyed(behind, x, row) }
+  if @panel().caption == :off { behind } else { @caption().keyed(@panel().band, behind, x, row) }
 }
 
 // Whether this pixel of the program changes when a source goes from black to white, while the

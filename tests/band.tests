@@ -1,5 +1,33 @@
 // The cases of the ticket that added the solid band, as the package's users see them.
-import ../studio { Band, Panel, Setup, Shape, Studio }
+import ../studio { Band, Button, Inset, Panel, Pixel, Setup, Shape, Side, Studio }
+import ./rig { Pictures, blue, empty_studio, flat, green, levels, scan, send, white }
+
+const navy = levels(0, 0, 8)
+const pale_blue = levels(16, 32, 20)
+
+// The cameras are white, blue and green, with the first on the program and the second on the
+// preview. A caption is on air, and the band's button hasn't been pressed.
+fn hymn_studio(width: Side = 160, height: Side = 120) -> Studio {
+  var mixer = empty_studio(width, height)
+  for camera, color in [white, blue, green] { send(edit mixer, camera, 0, color) }
+  mixer.press(:preview(:camera(1)))
+  mixer.load_caption(["Hymn 100"])
+  mixer.press(:caption(:on_air))
+  mixer
+}
+
+fn solid_studio(width: Side = 160, height: Side = 120) -> Studio {
+  var mixer = hymn_studio(width, height)
+  mixer.press(:band(:solid))
+  mixer
+}
+
+// Returns the rows in which a column has this color.
+fn rows_of(color: Pixel, picture: [Pixel], column: Size, width: Side = 160) -> List<Int> {
+  rows(0, picture.size / width - 1).filter(row => picture[row * width + column] == color)
+}
+
+fn rows(first: Int, last: Int) -> List<Int> { List.filled_by(last + 1 - first, at => first + at) }
 
 test "a new studio's band is see-through, and its button changes nothing else on the panel" {
   var mixer =
@@ -8,5 +36,92 @@ test "a new studio's band is see-through, and its button changes nothing else on
   for band in [Band.solid, :solid, :see_through] {
     mixer.press(:band(band))
     expect mixer.panel == Panel { band }
+  }
+}
+
+test "the band goes solid on both outputs, and back to see-through" {
+  var mixer = hymn_studio()
+  first = scan(edit mixer)
+  expect rows_of(pale_blue, first.program, 0) == rows(100, 112)
+
+  mixer.press(:band(:solid))
+  Pictures { program, preview } = scan(edit mixer)
+  for (picture, behind) in [(program, white), (preview, blue)] {
+    for column in [0, 159] { expect rows_of(navy, picture, column) == rows(100, 112) }
+    expect picture[103 * 160 + 56] == white
+    expect picture[100 * 160..113 * 160].all(pixel => pixel == navy or pixel == white)
+    expect picture[..100 * 160].all(pixel => pixel == behind)
+    expect picture[113 * 160..].all(pixel => pixel == behind)
+  }
+
+  mixer.press(:band(:see_through))
+  expect scan(edit mixer) == first
+}
+
+test "a solid band is shown wherever the caption is, and stays solid while that's off" {
+  var mixer = solid_studio()
+  mixer.press(:caption(:cued))
+  cued = scan(edit mixer)
+  expect cued.program == flat(white) and rows_of(navy, cued.preview, 0) == rows(100, 112)
+
+  mixer.press(:caption(:off))
+  expect scan(edit mixer).preview == flat(blue) and mixer.panel.band == :solid
+
+  mixer.press(:caption(:on_air))
+  on_air = scan(edit mixer)
+  expect rows_of(navy, on_air.program, 0) == rows(100, 112) and on_air.preview == cued.preview
+}
+
+test "a band that's chosen partway down waits for the next picture" {
+  var mixer = hymn_studio()
+  top = scan(edit mixer, 105).program
+  mixer.press(:band(:solid))
+  expect rows_of(pale_blue, top + scan(edit mixer, 15).program, 0) == rows(100, 112)
+  expect rows_of(navy, scan(edit mixer).program, 0) == rows(100, 112)
+}
+
+test "new text keeps the solid band, and no text has no band" {
+  var mixer = solid_studio()
+  mixer.load_caption(["Hymn 100", "Verse 1"])
+  expect rows_of(navy, scan(edit mixer).program, 0) == rows(90, 112)
+  mixer.load_caption([])
+  expect scan(edit mixer).program == flat(white)
+  mixer.load_caption(["Amen"])
+  expect rows_of(navy, scan(edit mixer).program, 0) == rows(100, 112)
+}
+
+test "a dissolve goes on beneath a solid band" {
+  var mixer = solid_studio()
+  mixer.press(:auto(:dissolve, 4))
+  for above in [levels(23, 47, 31), levels(16, 32, 31), levels(8, 16, 31), levels(0, 0, 31)] {
+    program = scan(edit mixer).program
+    expect program[99 * 160] == above and program[100 * 160] == navy
+  }
+}
+
+test "the other buttons leave the band solid" {
+  var mixer = solid_studio()
+  mixer.press(each(Button.cut, :auto(:wipe(:iris), 1), :program(:black), :inset(:on_air)))
+  expect rows_of(navy, scan(edit mixer).program, 0) == rows(100, 112)
+  expect mixer.panel.band == :solid
+}
+
+test "a solid band lies over the inset and its border" {
+  var mixer = solid_studio()
+  mixer.press(:choose_inset(Inset { source: :camera(2), corner: :bottom_left, size: :half }))
+  mixer.press(:inset(:on_air))
+  preview = scan(edit mixer).preview
+  expect rows_of(white, preview, 10) == rows(51, 99) and rows_of(green, preview, 12) == rows(52, 99)
+  for column in [10, 12] {
+    expect rows_of(navy, preview, column) == rows(100, 112) and preview[113 * 160 + column] == blue
+  }
+}
+
+test "a solid band reaches both edges of a picture that isn't a whole number of words wide" {
+  var mixer = solid_studio(323, 240)
+  program = scan(edit mixer, 240).program
+  for column in [0, 322] {
+    expect rows_of(navy, program, column, width: 323) == rows(198, 223)
+    expect program[197 * 323 + column] == white and program[224 * 323 + column] == white
   }
 }
