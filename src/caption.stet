@@ -103,7 +103,14 @@ pub fn Caption.key(self, band: Band, row: Size, edit line: [u8]) {
   }
 }
 
-// Whether a letter hides this pixel of the picture. The band never does.
+// Whether the band hides this whole row of the picture.
+pub fn Caption.hides_row(self, band: Band, row: Size) -> Bool {
+  claim result == (band == :solid and @has_band(row))
+
+  band == :solid and @top <= row < @bottom
+}
+
+// Whether a letter hides this pixel of the picture.
 pub fn Caption.hides(self, x: Size, row: Size) -> Bool {
   require row < @letters.shape.height, x < @letters.shape.width
   claim result == @has_letter(x, row)

@@ -134,7 +134,7 @@ fn Layers.find_in_line(self, row: Size, mix: LineMix, bus: Bus) -> Bool {
   }
 }
 
-// Whether the inset and the letters leave the main picture showing in any of these pixels.
+// Whether the inset and the caption leave the main picture showing in any of these pixels.
 fn Layers.shows_main(self, row: Size, start: Size, end: Size) -> Bool {
   require row < @shape.height, end <= @shape.width
   claim result == any x in start..end { @is_main_uncovered(x, row) }
@@ -145,7 +145,8 @@ fn Layers.shows_main(self, row: Size, start: Size, end: Size) -> Bool {
   @has_gap(row, start, min(end, area.left - 1)) or @has_gap(row, max(start, area.right + 1), end)
 }
 
-// Looks for a pixel of the program that's in the inset's picture, and isn't under a letter.
+// Looks for a pixel of the program that's in the inset's picture, and that the caption doesn't
+// hide.
 fn Layers.find_inset_pixel(self) -> Bool {
   claim result == @is_inset_seen()
 
@@ -158,11 +159,12 @@ fn Layers.find_inset_pixel(self) -> Bool {
   false
 }
 
-// Whether the caption's letters leave any of these pixels of the program uncovered.
+// Whether the caption leaves any of these pixels of the program uncovered.
 fn Layers.has_gap(self, row: Size, start: Size, end: Size) -> Bool {
   require row < @shape.height, end <= @shape.width
   claim result == any x in start..end { @is_uncovered(x, row) }
 
+  if @panel.caption == :on_air and @caption.hides_row(@panel.band, row) { return false }
   for x in start..end {
     if @panel.caption != :on_air or not @caption.hides(x, row) { return true }
   }
@@ -251,11 +253,12 @@ spec fn Layers.is_inset_uncovered(self, x: Int, row: Int) -> Bool {
     and inset.has_picture_at(@shape, x, row)
 }
 
-// Whether no letter covers this pixel of the program.
+// Whether neither a letter nor a solid band covers this pixel of the program.
 spec fn Layers.is_uncovered(self, x: Int, row: Int) -> Bool {
   0 <= x < @shape.width
     and 0 <= row < @shape.height
     and not (@panel.caption == :on_air and @caption.hides(x, row))
+    and not (@panel.caption == :on_air and @panel.band == :solid and @caption.has_band(row))
 }
 
 spec fn share(mix: LineMix, x: Int, bus: Bus) -> Int {

@@ -1,6 +1,8 @@
 // The cases of the ticket that added the solid band, as the package's users see them.
 import ../studio { Band, Button, Inset, Panel, Pixel, Setup, Shape, Side, Studio }
-import ./rig { Pictures, blue, empty_studio, flat, green, levels, scan, send, white }
+import ./rig {
+  Pictures, blue, delay_after, empty_studio, flat, green, lamps, levels, scan, send, white,
+}
 
 const navy = levels(0, 0, 8)
 const pale_blue = levels(16, 32, 20)
@@ -124,4 +126,68 @@ test "a solid band reaches both edges of a picture that isn't a whole number of 
     expect rows_of(navy, program, column, width: 323) == rows(198, 223)
     expect program[197 * 323 + column] == white and program[224 * 323 + column] == white
   }
+}
+
+// The band of n lines takes the rows from 110 - 10n to 112.
+fn verse(lines: Size) -> List<Str> { List.filled(lines, "Alleluia"[..]) }
+
+// This inset's picture takes rows 82 to 111.
+const low_inset = Inset { source: :camera(2), corner: :bottom_left, size: :quarter }
+
+test "an inset that's wholly behind a solid band on air has a dark lamp" {
+  var mixer = solid_studio()
+  mixer.load_caption(verse(3))
+  mixer.press(:choose_inset(low_inset))
+  mixer.press(:inset(:on_air))
+  _ = scan(edit mixer, 20)
+  expect lamps(mixer) == [true, false, false]
+
+  // Each of these brings some of the inset out, from the next picture.
+  match each(0..4) {
+    0 => mixer.press(:band(:see_through))
+    1 => mixer.press(:caption(:cued))
+    2 => mixer.load_caption(verse(2))
+    else => mixer.load_caption([])
+  }
+
+  _ = scan(edit mixer, 100)
+  expect lamps(mixer) == [true, false, false]
+  _ = scan(edit mixer, 1)
+  expect lamps(mixer) == [true, false, true]
+}
+
+test "a wipe's camera is dark until it comes out from behind a solid band" {
+  var mixer = solid_studio()
+  mixer.load_caption(verse(6))
+  mixer.press(:auto(:wipe(:box), 25))
+  for picture in 1..=25 {
+    program = scan(edit mixer).program
+    expect lamps(mixer) == [picture < 25, picture >= 5, false]
+    expect program.has(blue) == (picture >= 5)
+  }
+}
+
+test "a solid band that fills the picture puts out every lamp, even with a blank line on it" {
+  var mixer = empty_studio(7, 13)
+  send(edit mixer, 0, 0, white)
+  mixer.load_caption([""])
+  mixer.press(:caption(:on_air))
+  mixer.press(:band(:solid))
+  expect scan(edit mixer, 13).program == List.filled(7 * 13, navy)
+  expect lamps(mixer) == [false, false, false]
+}
+
+test "the sound doesn't follow a camera that's wholly behind a solid band" {
+  var mixer = empty_studio()
+  mixer.load_caption(verse(6))
+  for button in each(
+    [Button.choose_inset(Inset { ..low_inset, source: :camera(1) }), :inset(:on_air)],
+    [Button.preview(:camera(1)), :auto(:wipe(:box), 25)],
+  ) {
+    mixer.press(button)
+  }
+
+  (band, delay) = each((Band.see_through, 3200), (Band.solid, 2880))
+  expect delay_after(edit mixer, [:program(:black), :caption(:on_air), :band(band)]) == delay
+  expect lamps(mixer) == [false, band == :see_through, false]
 }

@@ -25,7 +25,7 @@ pub proof fn unseen_changes_nothing(
   pixels.blend_ends(after.0, after.1)
 }
 
-// Even the least weight shows, and shows through the caption's band.
+// Even the least weight shows, and shows through a see-through band.
 pub proof fn seen_changes_something(scene: Scene, source: Source) {
   require scene.has_pixel_from(source)
   claim any row in 0..scene.shape().height {
