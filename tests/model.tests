@@ -7,11 +7,15 @@ import ../studio {
   Shape, Source, Studio, Wipe,
 }
 
-const shape = Shape { width: 7, height: 13 }
+// The band of a one-line caption covers every row of the first of these. In the second, it leaves
+// six rows clear above it and one below.
+const short = Shape { width: 7, height: 13 }
+const tall = Shape { width: 7, height: 20 }
+
 const cameras = 3
 
 // Every pixel of every frame has its own color, as far as 16 bits allow.
-fn color(camera: Int, frame: Int, x: Int, y: Int) -> u16 {
+fn color(shape: Shape, camera: Int, frame: Int, x: Int, y: Int) -> u16 {
   u16.wrap((((frame * cameras + camera) * shape.height + y) * shape.width + x) * 40_503)
 }
 
@@ -31,7 +35,7 @@ data Desk {
   done: Int = 0,
   mode: CaptionMode = :off,
   band: Band = :see_through,
-  caption: Caption = Caption.new(shape),
+  caption: Caption,
   inset: Inset? = none,
   inset_mode: InsetMode = :off,
 }
@@ -39,8 +43,8 @@ data Desk {
 data Model {
   setup: Setup,
   cameras: List<ModelCamera>,
-  desk: Desk = Desk {},
-  live: Desk = Desk {},
+  desk: Desk,
+  live: Desk,
   row: Size = 0,
   tape: List<i16> = [],  // All that the microphone has heard.
   delays: List<Int>,     // The first delay, and then each picture's.
@@ -93,11 +97,11 @@ fn Model.sound(edit self, microphone: [i16]) -> List<i16> {
 
 fn Model.source_pixel(self, source: Source, x: Int, y: Int) -> u16 {
   :camera(camera) = source else return 0
-  color(camera, @cameras[camera].shown.last() else return 0, x, y)
+  color(@setup.shape, camera, @cameras[camera].shown.last() else return 0, x, y)
 }
 
 fn Model.inset_place(self, x: Int, y: Int, is_on: Bool) -> InsetPlace {
-  if is_on { plain_place(@live.inset, shape, x, y) } else { :outside }
+  if is_on { plain_place(@live.inset, @setup.shape, x, y) } else { :outside }
 }
 
 fn Model.with_inset(self, pixel: u16, x: Int, is_on: Bool) -> u16 {
@@ -110,17 +114,23 @@ fn Model.with_inset(self, pixel: u16, x: Int, is_on: Bool) -> u16 {
 }
 
 fn Model.weight(self, x: Int, y: Int) -> Int {
-  plain_weight(@live.effect else return 0, @live.done, @live.frames, shape, x, y)
+  plain_weight(@live.effect else return 0, @live.done, @live.frames, @setup.shape, x, y)
 }
 
-// In a picture of this height, the band of a one-line caption covers every row.
+// The model's captions all have one line.
+fn Model.is_in_band(self, y: Int) -> Bool {
+  bottom = @setup.shape.height - @setup.shape.height / 16
+  bottom - 13 <= y < bottom
+}
+
 fn Model.keyed(self, pixel: u16, x: Size, is_on: Bool) -> u16 {
-  if not is_on { return pixel }
-  if @live.caption.hides(x, @row) { 0xffff } else { plain_blend(pixel, 0x0008, 16) }
+  if not is_on or not @is_in_band(@row) { return pixel }
+  if @live.caption.hides(x, @row) { return 0xffff }
+  if @live.band == :solid { 0x0008 } else { plain_blend(pixel, 0x0008, 16) }
 }
 
 fn Model.program_line(self) -> List<u8> {
-  line_of(List.filled_by(shape.width, x => {
+  line_of(List.filled_by(@setup.shape.width, x => {
     (from, to) = (@source_pixel(@live.program, x, @row), @source_pixel(@live.preview, x, @row))
     mixed = plain_blend(from, to, @weight(x, @row))
     @keyed(@with_inset(mixed, x, @live.inset_mode == :on_air), x, @live.mode == :on_air)
@@ -128,7 +138,7 @@ fn Model.program_line(self) -> List<u8> {
 }
 
 fn Model.preview_line(self) -> List<u8> {
-  line_of(List.filled_by(shape.width, x => {
+  line_of(List.filled_by(@setup.shape.width, x => {
     behind = @source_pixel(@live.preview, x, @row)
     @keyed(@with_inset(behind, x, @live.inset_mode != :off), x, @live.mode != :off)
   }))
@@ -138,8 +148,9 @@ fn Model.preview_line(self) -> List<u8> {
 // a frame and can be seen in that role, in that order.
 fn Model.cameras_seen(self) -> List<Size> {
   var seen = [Source.black; 3]
-  for y in 0..shape.height {
-    for x in 0..shape.width {
+  for y in 0..@setup.shape.height {
+    if @live.mode == :on_air and @live.band == :solid and @is_in_band(y) { continue }
+    for x in 0..@setup.shape.width {
       if @live.mode == :on_air and @live.caption.hides(x, y) { continue }
       match @inset_place(x, y, @live.inset_mode == :on_air) {
         :outside => {
@@ -176,10 +187,11 @@ fn send_line(
   is_lost: Bool,
   sample: Int,
 ) {
+  shape = mixer.setup.shape
   (frame, row) = (camera.sent / shape.height, camera.sent % shape.height)
   camera.sent += 1
   if is_lost { return }
-  line = line_of(List.filled_by(shape.width, x => color(index, frame, x, row)))
+  line = line_of(List.filled_by(shape.width, x => color(shape, index, frame, x, row)))
   mixer.receive_line(index, frame, row, line)
   camera.arrived.push(frame)
   if row == 0 { camera.first_sample[frame] = sample }
@@ -212,6 +224,14 @@ fn any_button(edit rng: random.Rng) -> Button {
 test "cameras, losses and buttons in any order give the model's pictures, sound, lamps and counts" (
   seed: u32,
 ) {
+  compare_with_model(seed, short)
+}
+
+test "they do so too where the band leaves some of the picture clear" (seed: u32) {
+  compare_with_model(seed, tall)
+}
+
+fn compare_with_model(seed: u32, shape: Shape) {
   var rng = random.new(Int(seed))
   samples = if rng.below(8) == 0 { 0 } else { rng.below(120) }
   lip_sync: LipSync = if rng.below(4) == 0 { :steady } else { :tracking }
@@ -220,6 +240,8 @@ test "cameras, losses and buttons in any order give the model's pictures, sound,
   var model = Model {
     setup,
     cameras: List.filled(cameras, ModelCamera {}),
+    desk: Desk { caption: Caption.new(shape) },
+    live: Desk { caption: Caption.new(shape) },
     delays: [samples * 3 / 2],
   }
 
@@ -240,6 +262,12 @@ test "cameras, losses and buttons in any order give the model's pictures, sound,
 
     if rng.below(15) == 0 {
       button = any_inset_button(edit rng)
+      mixer.press(button)
+      model.desk.press(button)
+    }
+
+    if rng.below(40) == 0 {
+      button = Button.band(Band.all[rng.below(2)])
       mixer.press(button)
       model.desk.press(button)
     }
@@ -271,9 +299,11 @@ test "cameras, losses and buttons in any order give the model's pictures, sound,
 
 // Returns each picture of a transition between two flat colors, with its lamps.
 fn transition_between(
+  shape: Shape,
   colors: [u16; 2],
   effect: Effect,
   text: Str,
+  band: Band,
   inset: Inset?,
 ) -> List<(List<u8>, [Bool; 2])> {
   var mixer = Studio.new(Setup { shape, cameras: 2, samples_per_frame: 0 })
@@ -287,6 +317,7 @@ fn transition_between(
     Button.program(:camera(0)),
     :preview(:camera(1)),
     :caption(:on_air),
+    :band(band),
     :inset(:on_air),
     :auto(effect, 40),
   ] {
@@ -309,7 +340,11 @@ fn transition_between(
 // program.
 test "a lamp is lit exactly when what's in front of its camera changes the program" {
   effect = each(Wipe.all.map(wipe => Effect.wipe(wipe)) + [Effect.dissolve])
-  text = each(" ", "I", "#", "B", "p")
+  (shape, band, text) = each(
+    [" ", "I", "#", "B", "p"].map(text => (short, Band.see_through, text))
+      + [13, 14, 16, 20].map(height => (Shape { width: 7, height }, Band.solid, "B"[..]))
+  )
+
   inset: Inset? = each(
     none,
     Inset { source: :black, corner: :top_left, size: :half },
@@ -317,9 +352,9 @@ test "a lamp is lit exactly when what's in front of its camera changes the progr
     Inset { source: :camera(1), corner: :bottom_left, size: :quarter },
   )
 
-  dark = transition_between([0, 0], effect, text, inset)
+  dark = transition_between(shape, [0, 0], effect, text, band, inset)
   for camera, colors in [[u16(0xffff), 0], [u16(0), 0xffff]] {
-    for frame, (picture, lamps) in transition_between(colors, effect, text, inset) {
+    for frame, (picture, lamps) in transition_between(shape, colors, effect, text, band, inset) {
       expect lamps[camera] == (picture != dark[frame].0)
     }
   }
