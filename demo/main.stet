@@ -47,6 +47,7 @@ const running_order: List<(Int, Cue)> = [
   (60, :press(:auto(:wipe(:iris), 25))),
   (90, :press(:preview(:camera(1)))),
   (90, :load_caption("Rev. Ada Okafor\nGuest preacher")),
+  (90, :press(:band(:solid))),
   (95, :press(:caption(:cued))),
   (125, :press(:auto(:wipe(:left_to_right), 25))),
   (155, :press(:caption(:on_air))),

@@ -1,5 +1,5 @@
 #!/bin/sh
-# Runs the built demo, and checks its report and the size of what it records.
+# Runs the built demo, and checks its report, the size of what it records, and its captions' bands.
 set -e
 work=$(mktemp -d)
 trap 'rm -rf "$work"' EXIT
@@ -22,3 +22,12 @@ grep -qx 'bell: 0 dropped, 2 repeated' report
 header=$(head -n 1 tmp/rehearsal.y4m | wc -c)
 test "$(wc -c < tmp/rehearsal.y4m)" -eq $((header + 300 * (6 + 3 * 320 * 136)))
 test "$(wc -c < tmp/rehearsal.wav)" -eq $((44 + 2 * 12 * 48000))
+
+# Prints the brightness at the program's left edge, in row 105 of a picture. Navy's is 22.
+band_brightness() {
+  od -An -tu1 -N1 -j $((header + $1 * (6 + 3 * 320 * 136) + 6 + 105 * 320 + 160)) tmp/rehearsal.y4m
+}
+
+# The first caption's band is see-through, and the preacher's is solid.
+test "$(band_brightness 40)" -gt 22
+test "$(band_brightness 170)" -eq 22
