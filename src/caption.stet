@@ -96,11 +96,7 @@ pub fn Caption.key(self, band: Band, row: Size, edit line: [u8]) {
     color_at(line, x) == @keyed(band, color_at(old line, x), x, row)
   }
 
-  if not (@top <= row < @bottom) { return }
-  match band {
-    :see_through => key_band(@letters.line(row), edit line)
-    :solid => fill_band(@letters.line(row), edit line)
-  }
+  if @top <= row < @bottom { key_band(band, @letters.line(row), edit line) }
 }
 
 // Whether the band hides this whole row of the picture.
@@ -118,73 +114,48 @@ pub fn Caption.hides(self, x: Size, row: Size) -> Bool {
   @top <= row < @bottom and pixel_at(@letters.line(row), x) != pixels.black
 }
 
-simd fn key_band(letters: [u8], edit line: [u8]) {
+simd fn key_band(band: Band, letters: [u8], edit line: [u8]) {
   require letters.size == line.size
   proved require is_stencil(letters)
-  claim is_keyed(line, old line, letters, line.size / 2)
+  claim is_keyed(band, line, old line, letters, line.size / 2)
 
   words = line.size / 8
   for word in 0..words {
     x = 4 * word
-    store_word(edit line, x, key_word(load_word(line, x), load_word(letters, x)))
+    store_word(edit line, x, key_word(band, load_word(line, x), load_word(letters, x)))
   }
 
   for x in 4 * words..line.size / 2 {
     // The line is keyed in place, so the pixels that are still to do have to be as they were.
-    invariant is_keyed(line, old line, letters, x)
+    invariant is_keyed(band, line, old line, letters, x)
 
-    set_pixel(edit line, x, key_pixel(pixel_at(line, x), pixel_at(letters, x)))
+    set_pixel(edit line, x, key_pixel(band, pixel_at(line, x), pixel_at(letters, x)))
   }
 }
 
-inline fn key_word(behind: u64, letters: u64) -> u64 {
+inline fn key_word(band: Band, behind: u64, letters: u64) -> u64 {
   claim every lane in 0..4 {
     if lane_of(letters, lane) is 0 | 0xffff {
-      lane_of(result, lane) == in_band(lane_of(behind, lane), lane_of(letters, lane))
+      lane_of(result, lane) == in_band(band, lane_of(behind, lane), lane_of(letters, lane))
     }
   }
 
-  band = blend_word(behind, band_color, band_weight)
+  shade = if band == :solid { band_color } else { blend_word(behind, band_color, band_weight) }
   prove every lane in 0..4 {
     lane_of(band_color, lane) == 8
-      and (if lane_of(letters, lane) == 0 { lane_of(band | letters, lane) == lane_of(band, lane) })
-      and (if lane_of(letters, lane) == 0xffff { lane_of(band | letters, lane) == 0xffff })
+      and (if lane_of(letters, lane) == 0 {
+        lane_of(shade | letters, lane) == lane_of(shade, lane)
+      })
+      and (if lane_of(letters, lane) == 0xffff { lane_of(shade | letters, lane) == 0xffff })
   } by bits
 
-  band | letters
+  shade | letters
 }
 
-inline fn key_pixel(behind: u16, letter: u16) -> u16 {
-  claim if letter is 0 | 0xffff { result == in_band(behind, letter) }
+inline fn key_pixel(band: Band, behind: u16, letter: u16) -> u16 {
+  claim if letter is 0 | 0xffff { result == in_band(band, behind, letter) }
 
-  u16.wrap(key_word(behind, letter))
-}
-
-// Draws a line of a solid band, which takes nothing from the picture.
-simd fn fill_band(letters: [u8], edit line: [u8]) {
-  require letters.size == line.size
-  proved require is_stencil(letters)
-  claim every x in 0..line.size / 2 { color_at(line, x) == in_solid_band(color_at(letters, x)) }
-
-  words = line.size / 8
-  for word in 0..words {
-    x = 4 * word
-    store_word(edit line, x, fill_word(load_word(letters, x)))
-  }
-
-  for x in 4 * words..line.size / 2 {
-    set_pixel(edit line, x, u16.wrap(fill_word(pixel_at(letters, x))))
-  }
-}
-
-inline fn fill_word(letters: u64) -> u64 {
-  claim every lane in 0..4 {
-    if lane_of(letters, lane) is 0 | 0xffff {
-      lane_of(result, lane) == in_solid_band(lane_of(letters, lane))
-    }
-  } by bits
-
-  band_color | letters
+  u16.wrap(key_word(band, behind, letter))
 }
 
 // The part of the picture that a caption may use, measured in the font's dots. Each of those is a
@@ -243,20 +214,17 @@ pub spec fn Caption.has_letter(self, x: Int, row: Int) -> Bool {
   @top <= row < @bottom and row < @letters.shape.height and color_at(@letters.line(row), x) != 0
 }
 
-spec fn in_band(behind: Int, letter: Int) -> Int {
-  if letter == 0 { blended(behind, 0x0008, 16) } else { 0xffff }
-}
-
-spec fn in_solid_band(letter: Int) -> Int {
-  if letter == 0 { 0x0008 } else { 0xffff }
+spec fn in_band(band: Band, behind: Int, letter: Int) -> Int {
+  if letter != 0 { return 0xffff }
+  if band == :solid { 0x0008 } else { blended(behind, 0x0008, 16) }
 }
 
 // Whether just the first `done` pixels of a line in the band have been keyed.
-spec fn is_keyed(line: [u8], before: [u8], letters: [u8], done: Int) -> Bool {
+spec fn is_keyed(band: Band, line: [u8], before: [u8], letters: [u8], done: Int) -> Bool {
   every x in 0..line.size / 2 {
     color_at(line, x)
       == if x < done {
-        in_band(color_at(before, x), color_at(letters, x))
+        in_band(band, color_at(before, x), color_at(letters, x))
       } else {
         color_at(before, x)
       }
