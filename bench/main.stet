@@ -1,15 +1,18 @@
-// bench WIDTH HEIGHT CAMERAS PICTURES [half|third|quarter]
+// bench WIDTH HEIGHT CAMERAS PICTURES [half|third|quarter] [solid]
 //
 // Times a service that's nothing but captioned transitions, with 48 kHz sound at 25 pictures a
 // second. It fails if the cameras' counts aren't what their clocks call for. With a size, camera 0
-// is in an inset of that size throughout, and it fails if that camera's lamp ends up dark.
-import studio { Effect, Inset, InsetSize, Setup, Shape, Side, Studio }
+// is in an inset of that size throughout, and it fails if that camera's lamp ends up dark. With
+// `solid`, the caption has a solid band.
+import studio { Band, Effect, Inset, InsetSize, Setup, Shape, Side, Studio }
 import studio/simulation { CameraClock, Simulation }
 
 const effects: List<Effect> = [:dissolve, :wipe(:iris), :dissolve, :wipe(:left_to_right)]
 
 fn main() -> u8 {
   var args = Env.args().map(arg => "{arg}")
+  band = Band.from_name(args.last() else "")
+  if band is not none { _ = args.pop() }
   inset = InsetSize.from_name(args.last() else "")
   if inset is not none { _ = args.pop() }
   numbers = args.map(arg => arg.to_int() else 0)
@@ -19,14 +22,14 @@ fn main() -> u8 {
       and 1 <= cameras <= 1000
       and pictures >= 1 {
     setup = Setup { shape: Shape { width, height }, cameras, samples_per_frame: 1920 }
-    return run(setup, pictures, inset)
+    return run(setup, pictures, inset, band else :see_through)
   }
 
-  Log.line("usage: bench WIDTH HEIGHT CAMERAS PICTURES [half|third|quarter]")
+  Log.line("usage: bench WIDTH HEIGHT CAMERAS PICTURES [half|third|quarter] [solid]")
   2
 }
 
-fn run(setup: Setup, pictures: Size, inset: InsetSize?) -> u8 {
+fn run(setup: Setup, pictures: Size, inset: InsetSize?, band: Band) -> u8 {
   // The cameras are 100 parts in a million fast, 200 slow, 300 fast, and so on.
   clocks = List.filled_by(setup.cameras, camera => {
     CameraClock { drift_ppm: 100 * (camera + 1) * if camera % 2 == 0 { 1 } else { -1 } }
@@ -42,6 +45,7 @@ fn run(setup: Setup, pictures: Size, inset: InsetSize?) -> u8 {
     mixer.press(:inset(:on_air))
   }
 
+  mixer.press(:band(band))
   mixer.press(:caption(:on_air))
   microphone = List.filled_by(setup.samples_per_frame, at => i16(at))
 

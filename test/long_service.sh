@@ -15,3 +15,8 @@ stet build bench/main.stet -o "$work/bench"
 "$work/bench" 65535 120 2 30 half
 "$work/bench" 160 65535 2 30 quarter
 "$work/bench" 3 3 100 9000 third
+
+# The same with a solid band.
+"$work/bench" 160 120 4 90000 solid
+"$work/bench" 65535 120 2 30 half solid
+"$work/bench" 160 65535 2 30 solid
