@@ -604,3 +604,28 @@ spec fn Studio.is_without_inset(self, other: Studio) -> Bool {
     and identical(@scene.caption(), other.scene.caption())
     and @scene.panel() == Panel { ..other.scene.panel(), inset: none, inset_mode: :off }
 }
+
+// Nothing shows through a solid band, on either output, whatever is behind it.
+pub proof fn a_solid_band_is_navy_or_a_letter(studio: Studio, x: Int, row: Int) {
+  spec panel = studio.scene.panel()
+  spec color = if studio.scene.caption().has_letter(x, row) { 0xffff } else { 0x0008 }
+
+  require panel.band == :solid, studio.scene.caption().has_band(row)
+  require 0 <= row < studio.setup.shape.height
+
+  claim if panel.caption == :on_air { studio.program_color(x, row) == color }
+  claim if panel.caption is :cued | :on_air { studio.preview_color(x, row) == color }
+}
+
+// The band's setting changes no pixel outside the band's rows, or of an output with no caption.
+pub proof fn the_band_setting_stays_inside_the_band(a: Studio, b: Studio, x: Int, row: Int) {
+  spec mode = a.scene.panel().caption
+  spec is_outside = not a.scene.caption().has_band(row)
+
+  require a.setup == b.setup, identical(a.stores, b.stores)
+  require identical(a.scene.caption(), b.scene.caption())
+  require a.scene.panel() == Panel { ..b.scene.panel(), band: a.scene.panel().band }
+
+  claim if is_outside or mode != :on_air { a.program_color(x, row) == b.program_color(x, row) }
+  claim if is_outside or mode == :off { a.preview_color(x, row) == b.preview_color(x, row) }
+}
