@@ -87,39 +87,47 @@ A `Simulation` calls your `shoot` function for each line that a camera owes, wit
 An hour of captioned transitions among four 160 by 120 cameras takes about 2 seconds on one core (bench/main.stet), or up to 4 with an inset.
 
 ## What's proved
-The claims on a call are about one that returns.
+These rules are about calls that return. The last section says which calls panic, and what's only tested.
 
 **Pictures**
-- Every pixel that `scan_line` gives out is made from the frames on show: first from the same pixel of each, by the transition's weight there, then the inset, and then the caption. A source with no frame is black. The weights are those of each wipe's shape, or of the dissolve, and a blend gives each channel the rounded, weighted mean of its own two levels.
-- The inset and its border are where NOTES.md says, and are never cut off. Each of its pixels is the rounded mean of its block in the frame on show, which is the frame that the main picture uses. A flat color stays as it is.
+- Each camera has one *frame on show* at a time. That's a full set of lines, byte for byte, which it sent from the top down with one frame number. Each new frame on show has a higher number than the last.
+- So no picture has parts of two frames, as long as no two frames share a number. If they do, the top of one can be joined to the bottom of the other. That can happen if a camera restarts and you don't renumber it, or if a `Simulation` takes over a studio from another one (see REVIEWS.md).
+- A picture's top line takes up each camera's newest whole frame, the buttons that have been pressed and the latest caption. Nothing changes the picture after that.
+- Every pixel is made from the frames on show: the main picture, then the inset over that, and then the caption. A source with no frame is black.
+- Each wipe has its proper shape. A dissolve goes evenly, in steps of a 32nd, with red, green and blue each rounded to the nearest level.
+- The inset and its border are where NOTES.md says, and are never cut off. Each of its pixels is the rounded mean of a block of its source, so a flat color stays as it is.
 - The inset changes no pixel outside its border. While it's off or cued, it changes no pixel of the program, no lamp, and not which camera the sound follows.
-- Every pixel of a solid band is navy or a letter's white, on each output that shows the caption. The band's setting changes no pixel outside the band's rows. Which rows those are for a given text is only tested.
-- A frame on show is, byte for byte, a full set of lines that its camera sent one after another, from the top down, with one frame number. Each new frame on show has a higher number than the last. The studio has only those numbers to go by, so never use one twice: if all that came between them is lost, two frames that share a number can be joined.
-- The top line takes up each camera's newest whole frame, the buttons that have been pressed and the latest caption. Nothing changes the picture after that.
-- `Simulation.run_frame` leaves those same pixels in its `program` and `preview`, and always finishes the picture. That's proved for the `shoot` functions in this package, and not for yours.
+- Every pixel of a solid band is navy or a letter's white, on each output that shows the caption. The band's setting changes no pixel outside the band.
+- `Simulation.run_frame` makes a whole picture, and leaves the studio's pixels in its `program` and `preview`.
 
 **Lamps**
-- A lamp is lit exactly when its camera has a frame, and has some weight in a pixel of the program that no letter or solid band covers. That's either a pixel of the inset's picture, or one of the main picture that the inset and its border leave clear.
-- If a lamp is dark, the program doesn't depend on what that camera sent. If it's lit, the camera's going from black to white would change a pixel, with the other sources black. Between closer colors, a small weight may round away.
+- A lamp is lit exactly when its camera has a frame, and some of it is in the program, in the main picture or the inset. What's behind a letter, a solid band, or the inset and its border doesn't count.
+- If a lamp is dark, no pixel of the program depends on what that camera sent.
+- If it's lit, a change from black to white in that camera would change a pixel, with the other sources black. A smaller change may be too faint to show, as at the start of a dissolve.
 
 **Counts**
-- Every frame of which a line is accepted is counted once, as shown or dropped, unless it's still arriving or waiting. A frame is only dropped when a later one replaces it. Each picture counts once for each camera that has a frame: as shown if that's new, and otherwise as repeated. One camera's lines never change another's counts.
+- A frame is counted once, as shown or dropped, if any of its lines was accepted. One that's unfinished isn't counted until the next begins, nor one that's still waiting to be shown. A frame of which nothing was accepted isn't counted at all.
+- A frame is only dropped if one of its lines is missing or out of turn, or if a newer whole frame arrives before it's shown.
+- Once a camera has a frame, each picture counts as one shown or one repeated for it. One camera's lines never change another's counts.
 
 **Sound**
-- Outside a fade, the sound is exactly the microphone's, `sound_delay()` samples late. A fade starts exactly when the delay changes, goes in even steps from the old delay to the new, and takes the first eighth of that picture.
-- With `:tracking`, when the camera that the sound follows has a new frame, the delay reaches back to the first sample of the line in which that frame began to arrive, up to three frames. Otherwise it stays as it was. The sound follows the first of the outgoing source, the incoming source and the inset on air that's a camera with a frame, and can be seen in that role.
+- The sound is exactly the microphone's, `sound_delay()` samples late, except during a fade.
+- A fade starts exactly when the delay changes. It goes in even steps from the old delay to the new, over the first eighth of that picture.
 - The delay starts at a frame and a half, and with `:steady` it never changes.
+- With `:tracking`, the sound follows a camera that can be seen in the program: the outgoing one, or else the incoming one, or else the inset's. When that camera has a new frame, the delay becomes the time since the frame's top line arrived, up to three frames. Otherwise it stays as it was.
 
 **Calls**
 - `receive_line` accepts every line of the right size, camera and row, unless that line has already arrived, or a frame with a higher number has begun.
-- `press` accepts every button that doesn't name a missing camera, or an inset that has no pixels or doesn't fit, and changes the panel as that button says. Cuts and transitions leave the inset's settings and the band's alone. An `:auto` of n frames that's left to run swaps the buses in its nth picture.
-- `load_caption` accepts exactly the text that's printable ASCII and fits. Drawing the text's letters is only tested.
+- `press` accepts every button, unless it names a missing camera, or an inset that has no pixels or doesn't fit. It changes the panel as that button says. Cuts and transitions leave the inset's settings and the band's alone.
+- An `:auto` of n frames that's left to run swaps the program and the preview in its nth picture. One that's pressed during another transition is accepted, but does nothing.
+- `load_caption` accepts exactly the text that's printable ASCII and fits.
 - A call that's refused changes nothing.
-- `receive_line`, `scan_line`, `press` and `load_caption` never allocate. Nor does `run_frame`, apart from whatever your `shoot` does.
+- `receive_line`, `scan_line`, `press` and `load_caption` never ask for memory. Nor does `run_frame`, apart from whatever your `shoot` does.
 
 ## What's tested, or checked as it runs
 - The program, the preview, the sound, the lamps and the counts are compared with a slow model, under random clocks, lost lines and buttons, including the inset's and the band's. Another test lights each camera in turn, and sees whether the program changes. The inset is also compared with a plain layout, in studios of up to 50 by 50.
-- Turning a caption's text into letters and a band is only tested, against a plain layout at three sizes of letter and with both bands.
-- Which lines a `Simulation` shoots and when, how it numbers its frames, that `shoot` starts from black, and the sound that it passes on are only tested, mostly against a studio that's run by hand. Cameras and a microphone that record the time show that its sound is in step with its picture, and that `:steady` is about half a frame out at most.
+- Drawing a caption's letters from its text, and choosing the rows of its band, are only tested, against a plain layout at three sizes of letter and with both bands. The proved rules start from the letters and the band as they were drawn.
+- The rules on `run_frame` are proved with this package's own `shoot` functions, and not with yours.
+- Which lines a `Simulation` shoots and when, how it numbers its frames, that `shoot` starts from black, and the sound that it passes on are only tested, mostly against a studio that's run by hand. Cameras and a microphone that record the time show that its sound is in step with its picture, and that `:steady` is about half a frame out at most, for clocks within 1% of the studio's.
 - The helpers `rgb`, `to_rgb`, `pixel_at` and `set_pixel`, the getters `counts` and `next_frame_number`, and which reason a refusal gives are only tested.
-- It panics if the caller passes `scan_line` or `run_frame` a buffer of the wrong size, gives a `Simulation` a studio or clocks that don't match its setup, calls `run_frame` partway down a picture, asks about a camera or a pixel that doesn't exist, or needs a frame number after the largest Int.
+- It panics if the caller passes `scan_line` or `run_frame` a buffer of the wrong size, gives a `Simulation` a studio or clocks that don't match its setup, calls `run_frame` partway down a picture, asks about a camera or a pixel that doesn't exist, or needs a frame number after the largest Int. So does a number that's outside its type's range, such as a negative camera or an `:auto` of 0 frames.
