@@ -59,3 +59,65 @@ saved copy, whether or not slides were sent by hand.
   65,535 wide, at 65,535 high, and with 1,000 cameras.
 - Tracking sound matched every new picture to the sample, at drifts from -50% to +100%. `:steady`
   was about half a frame out at up to 1%, and a whole frame out at +100%.
+
+## 2027-01-09, second review, of 8d34e37
+The code is as it was for the review above. No separate bug turned up, but that review's bug is
+wider than it says, and there are four more things for the owner to decide. The studios are the same
+size as above.
+
+### Bug (the one above, still open): one Simulation is enough to put two frames in a picture
+Input:
+1. Make three studios, `a`, `b` and `c`, with one camera each, on the program. Make one simulation
+   with `CameraClock { drift_ppm: 10_000 }`, whose `shoot` fills each line with `shot.frame + 1`.
+2. Run 50 pictures on `a`, 50 on `b` and 50 on `c`.
+3. Run two more on `a`.
+
+Right answer: each picture is from one frame, as SPEC.md says, and frame 50, which `a` never got the
+end of, counts as dropped. The caller chose no frame number.
+
+What it did: the last picture has frame 50 in row 0 and row 59, and frame 151 in row 60 and row 119.
+The lamp is lit, `dropped` is 0, and nothing is refused. It does the same at 100 ppm, with 5,000
+pictures on each studio.
+
+It also happens with one simulation and one studio. Save a copy of the studio at the start and
+another after 50 pictures, and run 50 more. Go back to the first copy and run 50, and then go back
+to the second and run two. The review above saw no tear with one simulation, and README.md only
+warns of one that takes over from another, so a fix should be tried on these inputs too.
+
+### For the owner to decide
+6. **Pressing black during a transition doesn't take the cameras off air.** Ten pictures into a
+   dissolve of 25 from camera 0 to camera 1, press `:program(:black)`. Camera 1 stays on air with
+   its lamp lit, and fills the picture when the dissolve ends. NOTES.md says that the button
+   replaces only that side, but it's what a volunteer would reach for in an emergency. Should
+   `:program` end the transition?
+7. **Lining up the next shot a moment early puts it on air, unchecked.** After 24 pictures of that
+   dissolve, press `:preview(:camera(2))`, and the next picture is all camera 2. That's in NOTES.md,
+   but so is "an `:auto` of one frame is a cut", and here they differ. With no picture between the
+   presses, `:cut` and then that button put camera 1 on air, while `:auto(:dissolve, 1)` and then
+   that button put camera 2 on air. Should `:preview` wait for the transition to end?
+8. **A little jitter turns one dropped frame into seconds of stutter.** Send ten minutes from a
+   camera that's 50 ppm fast and starts 60 lines in. With even timing, one frame is dropped. With
+   each line up to one line late (a third of a millisecond), and still in order, 28 are dropped and
+   27 repeated. The default sound jumps by over half a frame 31 times in about four seconds. A
+   `Simulation` has no jitter, so only a caller with clocks of its own meets this. Should the frame
+   stores absorb jitter as well as drift?
+9. **Words pasted from a hymnal are refused, and the last verse stays on air.** With "Verse 1" on
+   air, "O’er the hills" (a curly apostrophe), "Noël" and "Amen" with a carriage return were each
+   refused, as NOTES.md says, and the picture didn't change. Should curly quotes and accented
+   letters be drawn as plain ones?
+
+### What else was tried, with nothing found
+- In a new project that adds the package, `stet release` and `stet prove deps` pass, as does
+  `stet release` of the package itself.
+- Development, optimized and release builds of a caller gave the same pixels, sound, lamps and
+  counts. That was in seven studios from 1 by 1 to 641 by 481, with 0 to 4 cameras and 0 to 1,920
+  samples to a picture, using every effect, inset size, corner and band.
+- Three hours of service, with a new caption in every picture, took a steady 892 KB of memory.
+- Odd widths, ten times the cameras, a hundred times the samples, a new caption in every picture,
+  and studios of 8 by 65,535 and 65,535 by 16 showed no sudden slowness.
+- For 500 pictures, the program was fed back to its own inset, and on to a second studio along with
+  its sound. The second studio's picture and sound were both one picture late.
+- A camera that's unplugged halfway down a frame keeps its last whole one, and counts repeats. The
+  half frame isn't counted as dropped, as README.md says.
+- The rehearsal's two files were decoded by a separate program. The lamps that are drawn match the
+  report, and each of the bell's flashes starts within a picture of its sound.
