@@ -17,6 +17,8 @@ None.
    air: picture, sound or lamps.
 8. Every pixel of a solid band is navy, or the white of a letter.
 9. Whether the band is solid or see-through changes no pixel outside it.
+10. No picture has parts of two frames from a simulated camera, however simulations and studios are
+    paired, saved or put back.
 
 ## Other rules
 - Every camera's repeats and drops are counted, whether or not it's on air, and a frame counts once
@@ -31,6 +33,9 @@ None.
   refused, and changes no count.
 - A Simulation can use a studio that has had other frames. If a frame is sent by hand while the
   simulated camera is partway through one, that one is dropped, and the camera carries on.
+- A simulated camera only adds to a studio's unfinished frame if that's, pixel for pixel, what it
+  has shot of its own. Otherwise the studio's frame counts as dropped when the camera begins its
+  next, and the camera's clock and its count of frames carry on as usual.
 - A camera that's selected but can't be seen has a dark lamp. That's so until its first whole frame
   has arrived, and while a wipe, the inset with its border, a caption's letters or a solid band
   hide all of it. The sound isn't tied to any camera, so it never lights a lamp.

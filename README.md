@@ -69,6 +69,8 @@ NOTES.md has its exact place and colors.
 ## The calls
 A `Simulation` calls your `shoot` function for each line that a camera owes, with a black line to draw on. It's optional. With clocks of your own, call `receive_line` and `scan_line` in whatever order the lines fall due.
 
+A simulation can move from one studio to another, and either can be saved and put back. If a studio was left partway through a frame whose top isn't what the simulated camera shot, that frame is dropped, and the camera carries on with its next.
+
 | `Studio` call | What it does |
 |-|-|
 | `receive_line(camera, frame, row, line)` | Takes a camera's line. A frame's lines come from the top down, and share a number that's higher than the last frame's. A line with a lower number is refused. So if a camera's own count wraps around or starts again, add enough to it that it carries on from `next_frame_number`. |
@@ -91,7 +93,7 @@ These rules are about calls that return. The last section says which calls panic
 
 **Pictures**
 - Each camera has one *frame on show* at a time. That's a full set of lines, byte for byte, which it sent from the top down with one frame number. Each new frame on show has a higher number than the last.
-- So no picture has parts of two frames, as long as no two frames share a number. If they do, the top of one can be joined to the bottom of the other. That can happen if a camera restarts and you don't renumber it, or if a `Simulation` takes over a studio from another one (see REVIEWS.md).
+- So no picture has parts of two frames, as long as no two frames share a number. If they do, the top of one can be joined to the bottom of the other. That can happen if a camera restarts and you don't renumber it.
 - A picture's top line takes up each camera's newest whole frame, the buttons that have been pressed and the latest caption. Nothing changes the picture after that.
 - Every pixel is made from the frames on show: the main picture, then the inset over that, and then the caption. A source with no frame is black.
 - Each wipe has its proper shape. A dissolve goes evenly, in steps of a 32nd, with red, green and blue each rounded to the nearest level.
@@ -129,5 +131,6 @@ These rules are about calls that return. The last section says which calls panic
 - Drawing a caption's letters from its text, and choosing the rows of its band, are only tested, against a plain layout at three sizes of letter and with both bands. The proved rules start from the letters and the band as they were drawn.
 - The rules on `run_frame` are proved with this package's own `shoot` functions, and not with yours.
 - Which lines a `Simulation` shoots and when, how it numbers its frames, that `shoot` starts from black, and the sound that it passes on are only tested, mostly against a studio that's run by hand. Cameras and a microphone that record the time show that its sound is in step with its picture, and that `:steady` is about half a frame out at most, for clocks within 1% of the studio's.
+- Simulations and studios are paired, saved and put back at random, and each picture has to be a whole frame that was shot.
 - The helpers `rgb`, `to_rgb`, `pixel_at` and `set_pixel`, the getters `counts` and `next_frame_number`, and which reason a refusal gives are only tested.
 - It panics if the caller passes `scan_line` or `run_frame` a buffer of the wrong size, gives a `Simulation` a studio or clocks that don't match its setup, calls `run_frame` partway down a picture, asks about a camera or a pixel that doesn't exist, or needs a frame number after the largest Int. So does a number that's outside its type's range, such as a negative camera or an `:auto` of 0 frames.

@@ -4,6 +4,7 @@ pub module
 
 must only panic explicitly
 
+import ./src/picture { Picture }
 import ./src/pixels { color_at }
 import ./studio { Setup, Studio }
 
@@ -30,7 +31,13 @@ type Camera {
   next: Shot,
   phase: Size = 0,  // How far the camera is toward its next line, in millionths.
   number: Int = 0,  // The number that the studio knows the camera's latest frame by.
-} where phase < million
+
+  // The lines that it has shot of that frame, which are those above `next.row`.
+  picture: Picture,
+
+  // Whether the studio has another frame's top under that number, which these lines mustn't join.
+  is_held_back: Bool = false,
+} where phase < million and next.row < picture.shape.height
 
 pub type Simulation {
   pub readonly setup: Setup,
@@ -45,6 +52,10 @@ pub type Simulation {
 }
   claim @line.size == @setup.shape.line_size() and @sound.size == @setup.samples_per_frame
   claim @program.size == @setup.shape.height * @line.size and @preview.size == @program.size
+  claim @cameras.size == @setup.cameras
+  claim every index, camera in @cameras {
+    camera.next.camera == index and camera.picture.shape == @setup.shape
+  }
 
 // Takes a clock for each of the setup's cameras.
 pub fn Simulation.new(setup: Setup, clocks: [CameraClock]) -> Simulation {
@@ -56,6 +67,7 @@ pub fn Simulation.new(setup: Setup, clocks: [CameraClock]) -> Simulation {
     cameras: List.filled_by(clocks.size, camera => Camera {
       clock: clocks[camera],
       next: Shot { camera },
+      picture: Picture.new(setup.shape),
     }),
     line: List.filled(setup.shape.line_size(), u8(0)),
     program: blank,
@@ -78,6 +90,7 @@ pub fn Simulation.run_frame(
   claim has_pictures(@program, @preview, studio, @setup.shape.height)
   claim studio.row == 0 and studio.setup == @setup
 
+  @resume(studio)
   for row in 0..@setup.shape.height {
     invariant studio.setup == @setup and studio.row == row % @setup.shape.height
     invariant has_pictures(@program, @preview, studio, row)
@@ -86,14 +99,25 @@ pub fn Simulation.run_frame(
       invariant has_pictures(@program, @preview, studio, row)
 
       for _ in 0..camera.tick(@now) {
-        shot = camera.next_shot(@setup.shape.height, @now)
+        shot = camera.next_shot(@now)
         @line.fill(0)
         shoot(shot, edit @line)
-        camera.send(edit studio, shot, @line)
+        camera.send(edit studio, @line)
       }
     }
 
     @scan_line(edit studio, microphone)
+  }
+}
+
+// This may not be the studio that the cameras last sent to, or it may have been put back to a saved
+// copy. Then the same number can stand for another frame, and only the pixels tell them apart.
+fn Simulation.resume(edit self, studio: Studio) {
+  require studio.setup == @setup
+
+  for index, edit camera in @cameras {
+    camera.is_held_back =
+      studio.has_other_top(index, camera.number, camera.picture, camera.next.row)
   }
 }
 
@@ -132,25 +156,35 @@ fn Camera.tick(edit self, now: Size) -> Size {
   elapsed / million
 }
 
-fn Camera.next_shot(edit self, height: Size, now: Size) -> Shot {
+fn Camera.next_shot(edit self, now: Size) -> Shot {
   if @next.row == 0 { @next.began_at = now }
-  shot = @next
-  if @next.row + 1 < height {
-    @next.row += 1
+  @next
+}
+
+// Sends the camera's next line, and moves on to the one after.
+//
+// The studio may have had other frames for this camera, sent by hand or by another simulation. So
+// each frame takes its number from the studio, and loses any line that one of those has replaced.
+fn Camera.send(edit self, edit studio: Studio, line: [u8]) {
+  proved require line.size == @picture.shape.line_size()
+
+  Shot { camera, row, .. } = @next
+  if camera >= studio.setup.cameras { panic("the studio has the same cameras") }
+  if row == 0 {
+    @number = studio.next_frame_number(camera)
+    @is_held_back = false
+  }
+
+  @picture.set_line(row, line)
+  if row + 1 < @picture.shape.height {
+    @next.row = row + 1
   } else {
     @next.row = 0
     @next.frame += 1
   }
 
-  shot
-}
-
-// The studio may have had other frames for this camera, sent by hand or by another simulation. So
-// each frame takes its number from the studio, and loses any line that one of those has replaced.
-fn Camera.send(edit self, edit studio: Studio, shot: Shot, line: [u8]) {
-  if shot.camera >= studio.setup.cameras { panic("the studio has the same cameras") }
-  if shot.row == 0 { @number = studio.next_frame_number(shot.camera) }
-  studio.receive_line(shot.camera, @number, shot.row, line) catch refusal {
+  if @is_held_back { return }
+  studio.receive_line(camera, @number, row, line) catch refusal {
     match refusal {
       :line_sent_twice | :frame_too_old => {}
       :no_such_camera | :no_such_row | :wrong_line_size => panic("the studio has the same setup")

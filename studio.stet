@@ -14,7 +14,7 @@ import ./src/delay_line { DelayLine, is_faded }
 import ./src/frame_store { FrameStore, SentLine }
 import ./src/inset
 import ./src/panel
-import ./src/picture
+import ./src/picture { Picture }
 import ./src/pixels { color_at }
 import ./src/scene { Role, Scene }
 import ./src/shrink { block_color, frame_color, shrink_line }
@@ -205,6 +205,20 @@ pub fn Studio.next_frame_number(self, camera: Size) -> Int {
 
   last = @stores[camera].number else return 0
   last.checked_add(1) else panic("the camera's last frame had the highest number that there is")
+}
+
+// Whether this camera has left a frame with this number to be finished, and what has arrived of it
+// isn't just the top `rows` lines of this picture.
+internal fn Studio.has_other_top(
+  self,
+  camera: Size,
+  frame: Int,
+  shot: Picture,
+  rows: Size,
+) -> Bool {
+  require camera < @setup.cameras, shot.shape == @setup.shape
+
+  @stores[camera].has_other_top(frame, shot, rows)
 }
 
 // Presses a button, which acts on the next picture to begin.

@@ -108,6 +108,17 @@ pub fn FrameStore.has_passed(self, number: Int) -> Bool {
   @number is some(latest) and latest > number
 }
 
+// Whether a frame with this number is waiting to be finished, and what has arrived of it isn't just
+// the top `rows` lines of this picture.
+pub fn FrameStore.has_other_top(self, number: Int, picture: Picture, rows: Size) -> Bool {
+  require picture.shape == @shape
+
+  @number == number
+    and @is_partway()
+    and not @has_gap
+    and not (@rows == rows and @arriving.picture.has_same_top(picture, rows))
+}
+
 // Takes one line of the camera's frame with this number, at the time `now`.
 pub fn FrameStore.receive(edit self, number: Int, row: Size, line: [u8], now: Size) {
   require row < @shape.height, line.size == @shape.line_size()

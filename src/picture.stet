@@ -37,6 +37,18 @@ pub fn Picture.set_line(edit self, row: Size, line: [u8]) {
   @bytes[start..start + line.size].copy_from(line)
 }
 
+// Whether the top `rows` lines of two pictures are the same.
+pub fn Picture.has_same_top(self, other: Picture, rows: Size) -> Bool {
+  require other.shape == @shape, rows <= @shape.height
+  claim result == every row in 0..rows { @line(row) == other.line(row) }
+
+  for row in 0..rows {
+    if @line(row) != other.line(row) { return false }
+  }
+
+  true
+}
+
 pub fn Picture.clear(edit self) {
   claim @shape == old @shape and @is_black()
 
