@@ -101,6 +101,7 @@ These rules are about calls that return. The last section says which calls panic
 - The inset changes no pixel outside its border. While it's off or cued, it changes no pixel of the program, no lamp, and not which camera the sound follows.
 - Every pixel of a solid band is navy or a letter's white, on each output that shows the caption. The band's setting changes no pixel outside the band.
 - `Simulation.run_frame` makes a whole picture, and leaves the studio's pixels in its `program` and `preview`.
+- Any frame that a simulated camera finishes is, line for line, the frame that it shot, whatever was left in the studio.
 
 **Lamps**
 - A lamp is lit exactly when its camera has a frame, and some of it is in the program, in the main picture or the inset. What's behind a letter, a solid band, or the inset and its border doesn't count.

@@ -94,11 +94,15 @@ pub fn Simulation.run_frame(
   for row in 0..@setup.shape.height {
     invariant studio.setup == @setup and studio.row == row % @setup.shape.height
     invariant has_pictures(@program, @preview, studio, row)
+    invariant every each in @cameras { each.can_send_to(studio) }
 
     for edit camera in @cameras {
       invariant has_pictures(@program, @preview, studio, row)
+      invariant every each in @cameras { each.can_send_to(studio) }
 
       for _ in 0..camera.tick(@now) {
+        invariant has_pictures(@program, @preview, studio, row)
+
         shot = camera.next_shot(@now)
         @line.fill(0)
         shoot(shot, edit @line)
@@ -114,6 +118,7 @@ pub fn Simulation.run_frame(
 // copy. Then the same number can stand for another frame, and only the pixels tell them apart.
 fn Simulation.resume(edit self, studio: Studio) {
   require studio.setup == @setup
+  claim every camera in @cameras { camera.can_send_to(studio) }
 
   for index, edit camera in @cameras {
     camera.is_held_back =
@@ -128,6 +133,11 @@ fn Simulation.scan_line(edit self, edit studio: Studio, microphone: [i16]) {
   claim studio.row == (old studio.row + 1) % @setup.shape.height
   claim if has_pictures(old @program, old @preview, old studio, old studio.row) {
     has_pictures(@program, @preview, studio, old studio.row + 1)
+  }
+
+  claim identical(@cameras, old @cameras)
+  claim every camera in @cameras {
+    if camera.can_send_to(old studio) { camera.can_send_to(studio) }
   }
 
   row = studio.row
@@ -167,6 +177,24 @@ fn Camera.next_shot(edit self, now: Size) -> Shot {
 // each frame takes its number from the studio, and loses any line that one of those has replaced.
 fn Camera.send(edit self, edit studio: Studio, line: [u8]) {
   proved require line.size == @picture.shape.line_size()
+  proved require @can_send_to(studio)
+  claim @can_send_to(studio) and studio.has_same_pictures(old studio)
+  claim every other: Camera {
+    if other.next.camera != @next.camera and other.can_send_to(old studio) {
+      other.can_send_to(studio)
+    }
+  }
+
+  // Any frame that it finishes is, line for line, the one that it has shot.
+  claim if studio.waiting_picture(@next.camera) != (old studio).waiting_picture(@next.camera) {
+    @next.row == 0
+      and studio.waiting_picture(@next.camera) is some(finished)
+      and finished.has_same_top(@picture, @picture.shape.height)
+  }
+
+  claim every row in 0..@picture.shape.height {
+    @picture.line(row) == if row == old @next.row { line } else { (old @picture).line(row) }
+  }
 
   Shot { camera, row, .. } = @next
   if camera >= studio.setup.cameras { panic("the studio has the same cameras") }
@@ -191,6 +219,15 @@ fn Camera.send(edit self, edit studio: Studio, line: [u8]) {
       :inset_has_no_pixels | :no_room_for_inset => panic("only a button is refused for that")
     }
   }
+}
+
+// Whether the camera's next line can't end up below a top that it didn't shoot.
+spec fn Camera.can_send_to(self, studio: Studio) -> Bool {
+  @next.camera < studio.setup.cameras
+    and @picture.shape == studio.setup.shape
+    and (@next.row == 0
+      or @is_held_back
+      or not studio.has_other_top(@next.camera, @number, @picture, @next.row))
 }
 
 // Whether the top `rows` lines of these pictures are the studio's program and preview.

@@ -494,6 +494,10 @@ spec fn Studio.source_frame(self, source: Source) -> [SentLine] {
   if camera < @stores.size { @stores[camera].frame_on_show() } else { [] }
 }
 
+internal spec fn Studio.waiting_picture(self, camera: Size) -> Picture? {
+  if camera < @stores.size { @stores[camera].waiting_picture() } else { none }
+}
+
 spec fn Studio.latest_caption(self) -> Caption {
   if @has_new_caption { @next_caption } else { @scene.caption() }
 }

@@ -258,6 +258,11 @@ pub spec fn FrameStore.frame_on_show(self) -> [SentLine] {
   @sent[@showing.top_line.index..@showing.top_line.index + @shape.height]
 }
 
+// The whole frame that the next picture will put on show, if there's a new one.
+pub spec fn FrameStore.waiting_picture(self) -> Picture? {
+  if @has_waiting { @waiting.picture } else { none }
+}
+
 // Whether these are all the lines of one frame, from the top down.
 pub spec fn is_one_frame(lines: [SentLine], shape: Shape) -> Bool {
   lines.size == shape.height
