@@ -23,6 +23,7 @@ data ModelCamera {
   sent: Int = 0,            // This counts the lines that were lost too.
   arrived: List<Int> = [],  // The frame number of each line that wasn't.
   whole: List<Int> = [],
+  doubled: List<Int> = [],  // The frames of which a line has come twice.
   first_sample: Map<Int, Int> = Map(),  // How much sound had been recorded as each frame began.
   shown: List<Int> = [],  // The frame that each picture used, from the first that had one.
 }
@@ -180,22 +181,24 @@ fn ModelCamera.counts(self) -> Counts {
   }
 }
 
-fn send_line(
-  edit mixer: Studio,
-  edit camera: ModelCamera,
-  index: Size,
-  is_lost: Bool,
-  sample: Int,
-) {
+// A line that's lost has no copies.
+fn send_line(edit mixer: Studio, edit camera: ModelCamera, index: Size, copies: Size, sample: Int) {
   shape = mixer.setup.shape
   (frame, row) = (camera.sent / shape.height, camera.sent % shape.height)
   camera.sent += 1
-  if is_lost { return }
+  if copies == 0 { return }
   line = line_of(List.filled_by(shape.width, x => color(shape, index, frame, x, row)))
   mixer.receive_line(index, frame, row, line)
   camera.arrived.push(frame)
   if row == 0 { camera.first_sample[frame] = sample }
-  if camera.arrived.count(each => each == frame) == shape.height { camera.whole.push(frame) }
+  if camera.arrived.count(each => each == frame) == shape.height and not camera.doubled.has(frame) {
+    camera.whole.push(frame)
+  }
+
+  for _ in 1..copies {
+    expect mixer.receive_line(index, frame, row, line) fails :line_sent_twice
+    camera.doubled.push(frame)
+  }
 }
 
 fn any_source(edit rng: random.Rng) -> Source {
@@ -250,7 +253,8 @@ fn compare_with_model(seed: u32, shape: Shape) {
     // Camera 0 runs at half speed on average, and camera 2 at one and a half.
     for index, edit camera in model.cameras {
       for _ in 0..rng.below(index + 2) {
-        send_line(edit mixer, edit camera, index, rng.below(80) == 0, model.tape.size)
+        copies = if rng.below(80) == 0 { 0 } else if rng.below(160) == 0 { 2 } else { 1 }
+        send_line(edit mixer, edit camera, index, copies, model.tape.size)
       }
     }
 
