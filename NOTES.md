@@ -25,8 +25,12 @@ None.
   wherever it's shown. Nothing counts as a repeat before a camera's first whole frame.
 - A frame with a missing line counts as dropped when the camera's next frame begins. One of which
   nothing arrives isn't counted, so frames 1, 2 and 4 count no drop, and at most a repeat.
-- A camera's frame numbers never go back. Its lines are refused until they're higher again, so the
-  caller has to renumber a camera that restarts, or whose count wraps around.
+- A camera's frame numbers never go back. Its lines are refused until they catch up, so the caller
+  has to renumber a camera that restarts, or whose count wraps around.
+- Once any line of an unfinished frame has come twice, whatever its pixels, that frame is never
+  shown, and counts as dropped when the next begins. Its lines that haven't yet come are still
+  accepted. That's all that a refusal can change: a repeated line of a finished frame, or a line of
+  the wrong size, costs nothing.
 - A line of a camera's latest frame that has already arrived is refused, so that a caller who
   forgets to number frames is told. A line that comes out of turn is accepted, but its frame is
   dropped, even if the missing line comes later. Once the next frame has begun, that line is

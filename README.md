@@ -82,6 +82,7 @@ A simulation can move from one studio to another, and either can be saved and pu
 | `counts(camera)` | Returns how many of its frames were begun, shown, dropped and repeated. |
 | `sound_delay()` | Returns how many samples late the sound is. |
 
+- If a camera restarts partway through a frame and you don't renumber it, that frame is dropped once one of its lines comes twice. A restart can't be noticed if no line comes twice: if the new frame loses just the lines that the old one had sent, its bottom goes on air under the old top.
 - A source is `:camera(n)` or `:black`. An effect is `:dissolve`, or a `:wipe` that's `:left_to_right`, `:top_to_bottom`, `:box`, `:diamond` or `:iris`. A caption or an inset is `:off`, `:cued` (on the preview) or `:on_air` (on both). A band is `:see_through` or `:solid`.
 - A pixel is RGB565, in two bytes with the low one first. Use `rgb`, `to_rgb`, `pixel_at` and `set_pixel`.
 - By default the sound takes the delay of the camera on air, so it can skip at a cut. For music, set `lip_sync: :steady` in the Setup. That never skips, but can be half a frame out, or a frame and a half if you send each frame's lines all at once.
@@ -93,7 +94,8 @@ These rules are about calls that return. The last section says which calls panic
 
 **Pictures**
 - Each camera has one *frame on show* at a time. That's a full set of lines, byte for byte, which it sent from the top down with one frame number. Each new frame on show has a higher number than the last.
-- So no picture has parts of two frames, as long as no two frames share a number. If they do, the top of one can be joined to the bottom of the other. That can happen if a camera restarts and you don't renumber it.
+- So no picture has parts of two frames, as long as no two frames share a number. If they do, the top of one can be joined to the bottom of the other. That can happen if a camera restarts, you don't renumber it, and no line comes twice.
+- Once any line of an unfinished frame has come twice, that frame is never shown.
 - A picture's top line takes up each camera's newest whole frame, the buttons that have been pressed and the latest caption. Nothing changes the picture after that.
 - Every pixel is made from the frames on show: the main picture, then the inset over that, and then the caption. A source with no frame is black.
 - Each wipe has its proper shape. A dissolve goes evenly, in steps of a 32nd, with red, green and blue each rounded to the nearest level.
@@ -110,7 +112,7 @@ These rules are about calls that return. The last section says which calls panic
 
 **Counts**
 - A frame is counted once, as shown or dropped, if any of its lines was accepted. One that's unfinished isn't counted until the next begins, nor one that's still waiting to be shown. A frame of which nothing was accepted isn't counted at all.
-- A frame is only dropped if one of its lines is missing or out of turn, or if a newer whole frame arrives before it's shown.
+- A frame is only dropped if one of its lines is missing, out of turn or repeated before the frame is finished, or if a newer whole frame arrives before it's shown.
 - Once a camera has a frame, each picture counts as one shown or one repeated for it. One camera's lines never change another's counts.
 
 **Sound**
@@ -124,14 +126,15 @@ These rules are about calls that return. The last section says which calls panic
 - `press` accepts every button, unless it names a missing camera, or an inset that has no pixels or doesn't fit. It changes the panel as that button says. Cuts and transitions leave the inset's settings and the band's alone.
 - An `:auto` of n frames that's left to run swaps the program and the preview in its nth picture. One that's pressed during another transition is accepted, but does nothing.
 - `load_caption` accepts exactly the text that's printable ASCII and fits.
-- A call that's refused changes nothing.
+- A call that's refused changes nothing, except that a repeated line costs its frame if that's unfinished.
 - `receive_line`, `scan_line`, `press` and `load_caption` never ask for memory. Nor does `run_frame`, apart from whatever your `shoot` does.
 
 ## What's tested, or checked as it runs
-- The program, the preview, the sound, the lamps and the counts are compared with a slow model, under random clocks, lost lines and buttons, including the inset's and the band's. Another test lights each camera in turn, and sees whether the program changes. The inset is also compared with a plain layout, in studios of up to 50 by 50.
+- The program, the preview, the sound, the lamps and the counts are compared with a slow model, under random clocks, lost and repeated lines, and buttons, including the inset's and the band's. Another test lights each camera in turn, and sees whether the program changes. The inset is also compared with a plain layout, in studios of up to 50 by 50.
 - Drawing a caption's letters from its text, and choosing the rows of its band, are only tested, against a plain layout at three sizes of letter and with both bands. The proved rules start from the letters and the band as they were drawn.
 - The rules on `run_frame` are proved with this package's own `shoot` functions, and not with yours.
 - Which lines a `Simulation` shoots and when, how it numbers its frames, that `shoot` starts from black, and the sound that it passes on are only tested, mostly against a studio that's run by hand. Cameras and a microphone that record the time show that its sound is in step with its picture, and that `:steady` is about half a frame out at most, for clocks within 1% of the studio's.
+- A camera that restarts, goes back and skips at random is compared with a log of all that it sent.
 - Simulations and studios are paired, saved and put back at random, and each picture has to be a whole frame that was shot.
 - The helpers `rgb`, `to_rgb`, `pixel_at` and `set_pixel`, the getters `counts` and `next_frame_number`, and which reason a refusal gives are only tested.
 - It panics if the caller passes `scan_line` or `run_frame` a buffer of the wrong size, gives a `Simulation` a studio or clocks that don't match its setup, calls `run_frame` partway down a picture, asks about a camera or a pixel that doesn't exist, or needs a frame number after the largest Int. So does a number that's outside its type's range, such as a negative camera or an `:auto` of 0 frames.

@@ -84,7 +84,7 @@ pub fn Setup.samples_above(self, row: Size) -> Size {
   row * @samples_per_frame / @shape.height
 }
 
-// A call that's refused changes nothing.
+// A call that's refused changes nothing, except that `:line_sent_twice` costs an unfinished frame.
 pub type Refusal =
   | no_such_camera
   | no_such_row
@@ -166,18 +166,22 @@ pub fn Studio.new(setup: Setup) -> Studio {
 }
 
 // Takes one line from a camera. A frame's lines come from the top down, and share a number that
-// is higher than the last frame's. If any of them is missing, the frame is dropped.
+// is higher than the last frame's. If any of them is missing, or comes twice before the frame is
+// finished, the frame is dropped.
 pub fn Studio.receive_line(edit self, camera: Size, frame: Int, row: Size, line: [u8])
     fails Refusal {
-  claim never allocates
-  claim if fails { identical(self, old self) }
+  spec setup = old @setup
+  spec fits =
+    camera < setup.cameras and row < setup.shape.height and line.size == setup.shape.line_size()
+  spec is_repeat = fits and (old @stores)[camera].has_received(frame, row)
 
-  claim succeeds
-    == (camera < @setup.cameras
-      and row < @setup.shape.height
-      and line.size == @setup.shape.line_size()
-      and not (old @stores)[camera].has_passed(frame)
-      and not (old @stores)[camera].has_received(frame, row))
+  claim never allocates
+  claim succeeds == (fits and not (old @stores)[camera].has_passed(frame) and not is_repeat)
+  claim if is_repeat {
+    @stores[camera].has_noted_repeat(before: (old @stores)[camera])
+  }
+
+  claim if fails and not is_repeat { identical(self, old self) }
 
   claim if succeeds {
     @stores[camera].has_taken(
@@ -195,7 +199,11 @@ pub fn Studio.receive_line(edit self, camera: Size, frame: Int, row: Size, line:
   if row >= @setup.shape.height { fail Refusal.no_such_row }
   if line.size != @setup.shape.line_size() { fail Refusal.wrong_line_size }
   if @stores[camera].has_passed(frame) { fail Refusal.frame_too_old }
-  if @stores[camera].has_received(frame, row) { fail Refusal.line_sent_twice }
+  if @stores[camera].has_received(frame, row) {
+    @stores[camera].note_repeat()
+    fail Refusal.line_sent_twice
+  }
+
   @stores[camera].receive(frame, row, line, @now)
 }
 

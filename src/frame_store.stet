@@ -33,11 +33,12 @@ pub type FrameStore {
   showing: Frame,
 
   // The number of the frame that the camera last sent a line of, and how many of that frame's
-  // lines, counting from the top, arrived before any gap. If there's been one, `has_arrived` says
-  // which lines have come since.
+  // lines, counting from the top, arrived before it was spoiled by a gap or a repeated line. If it
+  // has been, `has_arrived` says which lines have come since. A spoiled frame can't be finished,
+  // and is counted as dropped when the next one begins.
   pub readonly number: Int? = none,
   rows: Size = 0,
-  has_gap: Bool = false,
+  is_spoiled: Bool = false,
   has_arrived: List<Bool>,
 
   has_waiting: Bool = false,
@@ -59,7 +60,7 @@ pub type FrameStore {
     @sent.size == 0
   }
 
-  claim if @number is some(number) and @rows < @shape.height and not @has_gap {
+  claim if @number is some(number) and @rows < @shape.height and not @is_spoiled {
     @rows > 0
       and @arriving.top_line.index + @rows == @sent.size
       and @arriving.holds(@sent, @rows)
@@ -82,6 +83,13 @@ pub type FrameStore {
   claim @counts.begun == @counts.shown + @counts.dropped + Int(@has_waiting) + Int(@is_partway())
   claim @counts.begun == frames_in(@sent)
 
+  // Nothing brings back a frame that's been lost.
+  claim every pub method {
+    every number: Int {
+      if (old self).has_lost(number) { @has_lost(number) }
+    }
+  }
+
 pub fn FrameStore.new(shape: Shape) -> FrameStore {
   claim result.shape == shape and result.counts == Counts {} and not result.has_picture
   claim result.began_by(0) and result.sent.size == 0 and not result.has_waiting
@@ -98,7 +106,7 @@ pub fn FrameStore.new(shape: Shape) -> FrameStore {
 pub fn FrameStore.has_received(self, number: Int, row: Size) -> Bool {
   require row < @shape.height
 
-  @number == number and (row < @rows or (@has_gap and @has_arrived[row]))
+  @number == number and (row < @rows or (@is_spoiled and @has_arrived[row]))
 }
 
 // Whether a later frame than this one has begun.
@@ -115,7 +123,7 @@ pub fn FrameStore.has_other_top(self, number: Int, picture: Picture, rows: Size)
 
   @number == number
     and @is_partway()
-    and not @has_gap
+    and not @is_spoiled
     and not (@rows == rows and @arriving.picture.has_same_top(picture, rows))
 }
 
@@ -139,18 +147,17 @@ pub fn FrameStore.receive(edit self, number: Int, row: Size, line: [u8], now: Si
     @counts.begun += 1
     @number = number
     @rows = 0
-    @has_gap = false
+    @is_spoiled = false
     @arriving.began_at = now
     @arriving.top_line = proof_only(Place { index: @sent.size })
   }
 
   @sent = proof_only(@sent + [SentLine { number, row, bytes: line, time: now }])
 
-  // A line has been lost. The buffer still has an older frame's line in its place, so this frame
-  // can't be finished, and is counted as dropped when the next one begins.
-  if @has_gap or row != @rows {
-    if not @has_gap { @has_arrived.fill(false) }
-    @has_gap = true
+  // If a line has been lost, the buffer still has an older frame's line in its place.
+  if @is_spoiled or row != @rows {
+    if not @is_spoiled { @has_arrived.fill(false) }
+    @is_spoiled = true
     @has_arrived[row] = true
     return
   }
@@ -161,6 +168,17 @@ pub fn FrameStore.receive(edit self, number: Int, row: Size, line: [u8], now: Si
     if @has_waiting { @counts.dropped += 1 }
     swap(edit @arriving, edit @waiting)
     @has_waiting = true
+  }
+}
+
+// Notes that a line of the latest frame has come again. The camera may have restarted, and then the
+// lines that are still to come would be from another frame.
+pub fn FrameStore.note_repeat(edit self) {
+  claim @has_noted_repeat(old self)
+
+  if @is_partway() and not @is_spoiled {
+    @has_arrived.fill(false)
+    @is_spoiled = true
   }
 }
 
@@ -204,12 +222,12 @@ fn FrameStore.is_partway(self) -> Bool { @number is not none and @rows < @shape.
 // The rule for the arrival of a line, given the store as it was before.
 pub spec fn FrameStore.has_taken(self, line: SentLine, before: FrameStore) -> Bool {
   is_new = not (before.number is some(number) and number == line.number)
-  is_next = if is_new { line.row == 0 } else { line.row == before.rows and not before.has_gap }
+  is_next = if is_new { line.row == 0 } else { line.row == before.rows and not before.is_spoiled }
   is_finished = is_next and line.row == @shape.height - 1
   @shape == before.shape
     and @sent == before.sent + [line]
     and (@number is some(latest) and latest == line.number)
-    and @has_gap == not is_next
+    and @is_spoiled == not is_next
     and (not is_next or @rows == line.row + 1)
     // The camera can't disturb the picture on show.
     and identical(@showing, before.showing)
@@ -231,6 +249,26 @@ pub spec fn FrameStore.has_taken(self, line: SentLine, before: FrameStore) -> Bo
     }
 }
 
+// The rule for a line that comes twice, given the store as it was before. An unfinished frame is
+// lost, and that's all that changes.
+pub spec fn FrameStore.has_noted_repeat(self, before: FrameStore) -> Bool {
+  latest = before.number else return identical(self, before)
+  if not before.is_partway() { return identical(self, before) }
+  @has_lost(latest)
+    and identical(self, FrameStore { ..before, is_spoiled: true, has_arrived: @has_arrived })
+    and every row in 0..@shape.height {
+      @has_received(latest, row) == before.has_received(latest, row)
+    }
+}
+
+// Whether the frame with this number isn't on show, isn't waiting to be, and can't be finished.
+spec fn FrameStore.has_lost(self, number: Int) -> Bool {
+  @number is some(latest)
+    and (number < latest or (number == latest and @is_spoiled))
+    and not (@has_waiting and @waiting.number(@sent) == number)
+    and not (@has_picture and @showing.number(@sent) == number)
+}
+
 // The rule for the start of a picture, given the store as it was before.
 pub spec fn FrameStore.is_advanced(self, before: FrameStore) -> Bool {
   is_new = before.has_waiting
@@ -247,7 +285,7 @@ pub spec fn FrameStore.is_advanced(self, before: FrameStore) -> Bool {
     and @number == before.number
     and @has_arrived == before.has_arrived
     and @rows == before.rows
-    and @has_gap == before.has_gap
+    and @is_spoiled == before.is_spoiled
 }
 
 // The lines that the picture on show was made from, which the camera sent one after another.
