@@ -1,0 +1,59 @@
+// Choosing sources during a transition, as the package's users see it.
+import ../studio { Inset, Studio }
+import ./rig { Pictures, blue, empty_studio, flat, green, lamps, levels, red, scan, send }
+
+// The cameras are red, blue and green, with the first on the program and the second on the preview.
+fn ready_studio() -> Studio {
+  var mixer = empty_studio()
+  for camera, color in [red, blue, green] { send(edit mixer, camera, 0, color) }
+  mixer.press(:preview(:camera(1)))
+  mixer
+}
+
+// Returns a studio that has made this many pictures of a dissolve of 25.
+fn dissolving(pictures: Size) -> Studio {
+  var mixer = ready_studio()
+  mixer.press(:auto(:dissolve, 25))
+  for _ in 0..pictures { _ = scan(edit mixer) }
+  mixer
+}
+
+const eleventh_picture = Pictures { program: flat(levels(17, 0, 14)), preview: flat(blue) }
+
+test "black takes the cameras off air during a transition" {
+  var mixer = dissolving(10)
+  mixer.press(:program(:black))
+  for _ in 0..20 {
+    expect scan(edit mixer) == Pictures { program: flat(0), preview: flat(blue) }
+    expect lamps(mixer) == [false, false, false]
+  }
+}
+
+test "a missing camera is refused at once on either bus, and the transition carries on" {
+  var mixer = dissolving(10)
+  before = mixer.panel
+  expect mixer.press(:program(:camera(3))) fails :no_such_camera
+  expect mixer.press(:preview(:camera(3))) fails :no_such_camera
+  expect mixer.panel == before and scan(edit mixer) == eleventh_picture
+}
+
+test "a choice of program ends a transition from the next picture, under the inset and caption" {
+  var mixer = dissolving(10), expected = ready_studio()
+  set_overlays(edit mixer)
+  set_overlays(edit expected)
+  _ = scan(edit mixer, 60)
+  mixer.press(:program(:black))
+  expect scan(edit mixer, 1).program == eleventh_picture.program[..160]
+  _ = scan(edit mixer, 59)
+
+  expected.press(:program(:black))
+  expect scan(edit mixer) == scan(edit expected)
+  expect lamps(mixer) == [false, false, true]
+}
+
+fn set_overlays(edit mixer: Studio) {
+  mixer.press(:choose_inset(Inset { source: :camera(2), corner: :top_right, size: :third }))
+  mixer.press(:inset(:on_air))
+  mixer.load_caption(["Amen"])
+  mixer.press(:caption(:on_air))
+}
