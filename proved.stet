@@ -1,6 +1,6 @@
 // Rules that are claimed of a use of the package, and not of one call. Users can't import this.
 import ./simulation { Simulation }
-import ./studio { Effect, Frames, Panel, Studio, Transition }
+import ./studio { Effect, Frames, Panel, Source, Studio, Transition }
 
 // A simulation asks for no memory of its own as it runs. This isn't claimed on `run_frame`, where
 // it would also forbid the caller's `shoot` to allocate.
@@ -30,4 +30,15 @@ pub fn run_transition(edit panel: Panel, effect: Effect, frames: Frames, picture
 
     panel.advance()
   }
+}
+
+// Whatever the panel was doing, a source that's chosen for the program is the whole main picture,
+// in the next picture and in every one after it. The inset and the caption stay as they're set.
+pub fn choose_program(edit panel: Panel, source: Source, pictures: Size) {
+  claim panel.program == source and panel.transition is none
+  claim panel.inset == old panel.inset and panel.inset_mode == old panel.inset_mode
+  claim panel.caption == old panel.caption and panel.band == old panel.band
+
+  panel.press(:program(source))
+  for _ in 0..pictures { panel.advance() }
 }

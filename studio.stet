@@ -597,6 +597,15 @@ pub proof fn a_lit_camera_can_be_seen(studio: Studio, camera: Size) {
   scene.seen_changes_something(studio.scene, :camera(camera))
 }
 
+// With no transition, no camera is on air but the program's and the inset's.
+pub proof fn only_a_transition_airs_the_preview(studio: Studio, camera: Size) {
+  spec panel = studio.scene.panel()
+
+  require panel.transition is none, camera < studio.setup.cameras, studio.is_lamp_lit(camera)
+
+  claim panel.program == :camera(camera) or panel.program_inset()?.source == :camera(camera)
+}
+
 // The inset never changes a pixel outside its border, compared with having no inset at all.
 pub proof fn an_inset_stays_inside_its_border(studio: Studio, bare: Studio, x: Int, row: Int) {
   require bare.is_without_inset(studio)
