@@ -47,8 +47,9 @@ None.
 - A camera that stops stays on its last frame, with its lamp lit if it's on air.
 - The last picture of a transition is all the incoming source, and the buses swap there. So an
   `:auto` of one frame is a cut.
-- During a transition, `:auto` is ignored, `:cut` finishes it, and `:program` or `:preview`
-  replaces that side of it.
+- During a transition, `:auto` is ignored, `:cut` finishes it, and `:preview` replaces that side of
+  it. `:program` ends it without a swap, and puts its source on air from the next picture, under
+  any inset and caption.
 - The preview shows the preview bus, the inset and the caption, and never the transition.
 - A caption that doesn't fit, or has a character that the font lacks, is refused whole. Loading
   text while the caption is on air changes it on air.

@@ -36,6 +36,10 @@ fn main() {
 
 For something to watch, run `stet build demo/main.stet -o tmp/demo && tmp/demo`. It rehearses twelve seconds of a service with three cameras, with a solid band behind the preacher's name and the preacher in the inset near the end, and writes tmp/rehearsal.y4m (40 MB) and tmp/rehearsal.wav.
 
+## During a transition
+- `:program(source)` ends the transition, and puts that source straight on air. So `:program(:black)` is the button for something that shouldn't be seen. The inset and the caption stay as they're set, so take those off too if you need to.
+- `:cut` finishes the transition at once, and another `:auto` does nothing.
+
 ## A solid band
 A caption's band starts out see-through, so over a white robe or a bright window the letters are hard to read. For words that people sing from, make it plain navy:
 
@@ -125,6 +129,7 @@ These rules are about calls that return. The last section says which calls panic
 - `receive_line` accepts every line of the right size, camera and row, unless that line has already arrived, or a frame with a higher number has begun.
 - `press` accepts every button, unless it names a missing camera, or an inset that has no pixels or doesn't fit. It changes the panel as that button says. Cuts and transitions leave the inset's settings and the band's alone.
 - An `:auto` of n frames that's left to run swaps the program and the preview in its nth picture. One that's pressed during another transition is accepted, but does nothing.
+- `:program` ends any transition. From the next picture, no camera is on air but the chosen one and the inset's.
 - `load_caption` accepts exactly the text that's printable ASCII and fits.
 - A call that's refused changes nothing, except that a repeated line costs its frame if that's unfinished.
 - `receive_line`, `scan_line`, `press` and `load_caption` never ask for memory. Nor does `run_frame`, apart from whatever your `shoot` does.

@@ -14,7 +14,7 @@ pub type CaptionMode = off | cued | on_air
 pub type InsetMode = off | cued | on_air
 
 pub type Button =
-  | program(Source)       // Puts a source straight on air.
+  | program(Source)       // Puts a source straight on air, and ends any transition.
   | preview(Source)       // Lines up the next source.
   | cut                   // Swaps the program and the preview, and ends any transition.
   | auto(Effect, Frames)  // Makes that swap gradually, unless a transition is already running.
@@ -37,7 +37,7 @@ pub fn Panel.press(edit self, button: Button) {
   claim self == (old self).pressed(button)
 
   match button {
-    :program(source) => @program = source
+    :program(source) => (@program, @transition) = (source, none)
     :preview(source) => @preview = source
     :cut => @cut()
     :auto(effect, frames) => if @transition is none { @transition = Transition { effect, frames } }
@@ -82,7 +82,7 @@ fn Panel.cut(edit self) {
 // The panel after a button has been pressed.
 pub spec fn Panel.pressed(self, button: Button) -> Panel {
   match button {
-    :program(source) => Panel { ..self, program: source }
+    :program(source) => Panel { ..self, program: source, transition: none }
     :preview(source) => Panel { ..self, preview: source }
     :cut => Panel { ..self, program: @preview, preview: @program, transition: none }
     :auto(effect, frames) => Panel {

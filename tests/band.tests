@@ -180,6 +180,7 @@ test "a solid band that fills the picture puts out every lamp, even with a blank
 test "the sound doesn't follow a camera that's wholly behind a solid band" {
   var mixer = empty_studio()
   mixer.load_caption(verse(6))
+  mixer.press(:program(:black))
   for button in each(
     [Button.choose_inset(Inset { ..low_inset, source: :camera(1) }), :inset(:on_air)],
     [Button.preview(:camera(1)), :auto(:wipe(:box), 25)],
@@ -188,6 +189,6 @@ test "the sound doesn't follow a camera that's wholly behind a solid band" {
   }
 
   (band, delay) = each((Band.see_through, 3200), (Band.solid, 2880))
-  expect delay_after(edit mixer, [:program(:black), :caption(:on_air), :band(band)]) == delay
+  expect delay_after(edit mixer, [:caption(:on_air), :band(band)]) == delay
   expect lamps(mixer) == [false, band == :see_through, false]
 }

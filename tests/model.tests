@@ -53,7 +53,7 @@ data Model {
 
 fn Desk.press(edit self, button: Button) {
   match button {
-    :program(source) => @program = source
+    :program(source) => (@program, @effect) = (source, none)
     :preview(source) => @preview = source
     :cut => (@program, @preview, @effect) = (@preview, @program, none)
     :auto(effect, frames) => if @effect is none { (@effect, @frames, @done) = (effect, frames, 0) }
