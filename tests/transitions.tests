@@ -1,5 +1,5 @@
 // Choosing sources during a transition, as the package's users see it.
-import ../studio { Inset, Studio }
+import ../studio { Button, Inset, Studio }
 import ./rig { Pictures, blue, empty_studio, flat, green, lamps, levels, red, scan, send }
 
 // The cameras are red, blue and green, with the first on the program and the second on the preview.
@@ -56,4 +56,37 @@ fn set_overlays(edit mixer: Studio) {
   mixer.press(:inset(:on_air))
   mixer.load_caption(["Amen"])
   mixer.press(:caption(:on_air))
+}
+
+test "a source that's lined up just before a transition ends goes to the preview, and not on air" {
+  var mixer = each(dissolving(24), starting_one_picture())
+  mixer.press(:preview(:camera(2)))
+  expect scan(edit mixer) == Pictures { program: flat(blue), preview: flat(green) }
+  expect lamps(mixer) == [false, true, false]
+
+  // The choice is only used once.
+  for (program, preview) in [(green, blue), (blue, green)] {
+    mixer.press(:cut)
+    expect scan(edit mixer) == Pictures { program: flat(program), preview: flat(preview) }
+  }
+}
+
+fn starting_one_picture() -> Studio {
+  var mixer = ready_studio()
+  mixer.press(:auto(:dissolve, 1))
+  mixer
+}
+
+test "the latest choice for the preview waits until a cut or a choice of program" {
+  var mixer = dissolving(10)
+  mixer.press(:preview(:black))
+  mixer.press(:preview(:camera(2)))
+  expect mixer.press(:preview(:camera(3))) fails :no_such_camera
+  expect scan(edit mixer) == eleventh_picture and lamps(mixer) == [true, true, false]
+
+  (button, program) = each((Button.cut, blue), (Button.program(:camera(0)), red))
+  mixer.press(button)
+  for _ in 0..=20 {
+    expect scan(edit mixer) == Pictures { program: flat(program), preview: flat(green) }
+  }
 }
