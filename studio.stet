@@ -606,6 +606,24 @@ pub proof fn only_a_transition_airs_the_preview(studio: Studio, camera: Size) {
   claim panel.program == :camera(camera) or panel.program_inset()?.source == :camera(camera)
 }
 
+// The panel's other settings change no pixel of the program, no lamp, and not which camera the
+// sound follows.
+pub proof fn only_settings_on_air_are_broadcast(
+  a: Studio,
+  b: Studio,
+  camera: Size,
+  x: Int,
+  row: Int,
+) {
+  require a.setup == b.setup, identical(a.stores, b.stores)
+  require identical(a.scene.caption(), b.scene.caption())
+  require a.scene.panel().on_air() == b.scene.panel().on_air()
+
+  claim a.program_color(x, row) == b.program_color(x, row)
+  claim if camera < a.setup.cameras { a.is_lamp_lit(camera) == b.is_lamp_lit(camera) }
+  claim a.followed_camera() == b.followed_camera()
+}
+
 // The inset never changes a pixel outside its border, compared with having no inset at all.
 pub proof fn an_inset_stays_inside_its_border(studio: Studio, bare: Studio, x: Int, row: Int) {
   require bare.is_without_inset(studio)

@@ -103,6 +103,19 @@ pub spec fn Panel.advanced(self) -> Panel {
   Panel { ..self, transition: Transition { ..running, done: running.done + 1 } }
 }
 
+// Just the settings that the program, the lamps and the sound depend on.
+pub spec fn Panel.on_air(self) -> Panel {
+  Panel {
+    program: @program,
+    preview: if @transition is none { :black } else { @preview },
+    transition: @transition,
+    caption: @caption,
+    band: @band,
+    inset: @inset,
+    inset_mode: @inset_mode,
+  }
+}
+
 // Whether the panel only selects what a studio with this many cameras, and this shape, can show.
 pub spec fn Panel.fits(self, cameras: Int, shape: Shape) -> Bool {
   @program.fits(cameras)
