@@ -19,6 +19,8 @@ None.
 9. Whether the band is solid or see-through changes no pixel outside it.
 10. No picture has parts of two frames from a simulated camera, however simulations and studios are
     paired, saved or put back.
+11. A source that I choose for the preview changes nothing on air until I make a further cut or
+    start another transition.
 
 ## Other rules
 - Every camera's repeats and drops are counted, whether or not it's on air, and a frame counts once
@@ -47,9 +49,12 @@ None.
 - A camera that stops stays on its last frame, with its lamp lit if it's on air.
 - The last picture of a transition is all the incoming source, and the buses swap there. So an
   `:auto` of one frame is a cut.
-- During a transition, `:auto` is ignored, `:cut` finishes it, and `:preview` replaces that side of
-  it. `:program` ends it without a swap, and puts its source on air from the next picture, under
-  any inset and caption.
+- A transition is running from the moment that its button is pressed. During one, `:auto` is
+  ignored, and `:cut` finishes it. `:program` ends it without a swap, and puts its source on air
+  from the next picture, under any inset and caption.
+- A source that's chosen for the preview during a transition waits, and the preview takes it in the
+  picture in which the transition ends, however that happens. The latest choice wins, and is used
+  once. A missing camera is refused at once, on either bus.
 - The preview shows the preview bus, the inset and the caption, and never the transition.
 - A caption that doesn't fit, or has a character that the font lacks, is refused whole. Loading
   text while the caption is on air changes it on air.

@@ -38,6 +38,7 @@ For something to watch, run `stet build demo/main.stet -o tmp/demo && tmp/demo`.
 
 ## During a transition
 - `:program(source)` ends the transition, and puts that source straight on air. So `:program(:black)` is the button for something that shouldn't be seen. The inset and the caption stay as they're set, so take those off too if you need to.
+- `:preview(source)` waits, so you can line up the next shot early. The transition carries on to the source that it began with, and when it ends, the preview takes your latest choice. Until then that's in `mixer.panel.next_preview`.
 - `:cut` finishes the transition at once, and another `:auto` does nothing.
 
 ## A solid band
@@ -128,8 +129,9 @@ These rules are about calls that return. The last section says which calls panic
 **Calls**
 - `receive_line` accepts every line of the right size, camera and row, unless that line has already arrived, or a frame with a higher number has begun.
 - `press` accepts every button, unless it names a missing camera, or an inset that has no pixels or doesn't fit. It changes the panel as that button says. Cuts and transitions leave the inset's settings and the band's alone.
-- An `:auto` of n frames that's left to run swaps the program and the preview in its nth picture. One that's pressed during another transition is accepted, but does nothing.
+- An `:auto` of n frames that's left to run swaps the program and the preview in its nth picture, except that the preview takes any source that's waiting. One that's pressed during another transition is accepted, but does nothing.
 - `:program` ends any transition. From the next picture, no camera is on air but the chosen one and the inset's.
+- A choice for the preview changes no pixel of the program, no lamp, and not which camera the sound follows, until a `:cut` or an `:auto` is pressed with no transition running.
 - `load_caption` accepts exactly the text that's printable ASCII and fits.
 - A call that's refused changes nothing, except that a repeated line costs its frame if that's unfinished.
 - `receive_line`, `scan_line`, `press` and `load_caption` never ask for memory. Nor does `run_frame`, apart from whatever your `shoot` does.

@@ -622,6 +622,10 @@ pub proof fn only_settings_on_air_are_broadcast(
   claim a.program_color(x, row) == b.program_color(x, row)
   claim if camera < a.setup.cameras { a.is_lamp_lit(camera) == b.is_lamp_lit(camera) }
   claim a.followed_camera() == b.followed_camera()
+
+  prove a.scene.source_seen_as(:outgoing) == b.scene.source_seen_as(:outgoing)
+  prove a.scene.source_seen_as(:incoming) == b.scene.source_seen_as(:incoming)
+  prove a.scene.source_seen_as(:inset) == b.scene.source_seen_as(:inset)
 }
 
 // The inset never changes a pixel outside its border, compared with having no inset at all.

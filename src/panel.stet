@@ -15,7 +15,7 @@ pub type InsetMode = off | cued | on_air
 
 pub type Button =
   | program(Source)       // Puts a source straight on air, and ends any transition.
-  | preview(Source)       // Lines up the next source.
+  | preview(Source)       // Lines up the next source, once any transition has ended.
   | cut                   // Swaps the program and the preview, and ends any transition.
   | auto(Effect, Frames)  // Makes that swap gradually, unless a transition is already running.
   | caption(CaptionMode)
@@ -27,18 +27,23 @@ pub data Panel {
   program: Source = :black,
   preview: Source = :black,
   transition: Transition? = none,
+  // A choice for the preview that's waiting for the transition to end.
+  next_preview: Source? = none,
   caption: CaptionMode = :off,
   band: Band = :see_through,
   inset: Inset? = none,
   inset_mode: InsetMode = :off,
-}
+} where next_preview is none or transition is not none
 
 pub fn Panel.press(edit self, button: Button) {
   claim self == (old self).pressed(button)
 
   match button {
-    :program(source) => (@program, @transition) = (source, none)
-    :preview(source) => @preview = source
+    :program(source) => {
+      @program = source
+      @end_transition()
+    }
+    :preview(source) => if @transition is none { @preview = source } else { @next_preview = source }
     :cut => @cut()
     :auto(effect, frames) => if @transition is none { @transition = Transition { effect, frames } }
     :caption(mode) => @caption = mode
@@ -76,15 +81,33 @@ pub fn Panel.preview_inset(self) -> Inset? {
 
 fn Panel.cut(edit self) {
   swap(edit @program, edit @preview)
+  @end_transition()
+}
+
+fn Panel.end_transition(edit self) {
+  if @next_preview.take() is some(source) { @preview = source }
   @transition = none
 }
 
 // The panel after a button has been pressed.
 pub spec fn Panel.pressed(self, button: Button) -> Panel {
   match button {
-    :program(source) => Panel { ..self, program: source, transition: none }
-    :preview(source) => Panel { ..self, preview: source }
-    :cut => Panel { ..self, program: @preview, preview: @program, transition: none }
+    :program(source) => Panel {
+      ..self,
+      program: source,
+      preview: @next_preview else @preview,
+      transition: none,
+      next_preview: none,
+    }
+    :preview(source) if @transition is none => Panel { ..self, preview: source }
+    :preview(source) => Panel { ..self, next_preview: source }
+    :cut => Panel {
+      ..self,
+      program: @preview,
+      preview: @next_preview else @program,
+      transition: none,
+      next_preview: none,
+    }
     :auto(effect, frames) => Panel {
       ..self,
       transition: @transition else Transition { effect, frames },
@@ -120,6 +143,7 @@ pub spec fn Panel.on_air(self) -> Panel {
 pub spec fn Panel.fits(self, cameras: Int, shape: Shape) -> Bool {
   @program.fits(cameras)
     and @preview.fits(cameras)
+    and (if @next_preview is some(waiting) { waiting.fits(cameras) })
     and if @inset is some(chosen) { chosen.source.fits(cameras) and chosen.fits(shape) }
 }
 

@@ -31,6 +31,7 @@ data ModelCamera {
 data Desk {
   program: Source = :black,
   preview: Source = :black,
+  lined_up: List<Source> = [],  // Each choice for the preview since the transition began.
   effect: Effect? = none,
   frames: Int = 1,
   done: Int = 0,
@@ -54,13 +55,18 @@ data Model {
 fn Desk.press(edit self, button: Button) {
   match button {
     :program(source) => (@program, @effect) = (source, none)
-    :preview(source) => @preview = source
+    :preview(source) => @lined_up.push(source)
     :cut => (@program, @preview, @effect) = (@preview, @program, none)
     :auto(effect, frames) => if @effect is none { (@effect, @frames, @done) = (effect, frames, 0) }
     :caption(mode) => @mode = mode
     :band(band) => @band = band
     :choose_inset(inset) => @inset = inset
     :inset(mode) => @inset_mode = mode
+  }
+
+  if @effect is none {
+    for source in @lined_up { @preview = source }
+    @lined_up.clear()
   }
 }
 
