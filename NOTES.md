@@ -21,6 +21,7 @@ None.
     paired, saved or put back.
 11. A source that I choose for the preview changes nothing on air until I make a further cut or
     start another transition.
+12. Pasted words fit and look exactly as they would if I had typed them plainly.
 
 ## Other rules
 - Every camera's repeats and drops are counted, whether or not it's on air, and a frame counts once
@@ -56,8 +57,11 @@ None.
   picture in which the transition ends, however that happens. The latest choice wins, and is used
   once. A missing camera is refused at once, on either bus.
 - The preview shows the preview bus, the inset and the caption, and never the transition.
-- A caption that doesn't fit, or has a character that the font lacks, is refused whole. Loading
-  text while the caption is on air changes it on air.
+- A caption that doesn't fit, or has a character that can't be drawn, is refused whole, and the last
+  one stays. Loading text while the caption is on air changes it on air.
+- Besides printable ASCII, a caption can have U+2018 and U+2019, drawn as ', U+201C and U+201D,
+  drawn as ", U+2013 and U+2014, drawn as -, and U+00A0, drawn as a space. Each takes one
+  character's room. One carriage return at the very end of a line is ignored.
 - A new studio's band is see-through, and only the band's own button changes that. It's never
   refused, and pressing it while the caption is on air changes the band on air.
 - A solid band is navy, (0, 0, 8) in levels of red, green and blue. It takes the same rows as the

@@ -82,13 +82,14 @@ A simulation can move from one studio to another, and either can be saved and pu
 | `next_frame_number(camera)` | Returns a number for its next frame, which is one more than the last. |
 | `scan_line(microphone, edit program, edit preview, edit sound)` | Makes the next line of each output, with `samples_in_line()` samples of mono sound. |
 | `press(button)` | `:program(source)`, `:preview(source)`, `:cut`, `:auto(effect, frames)`, `:caption(mode)`, `:band(band)`, `:choose_inset(inset)` or `:inset(mode)`. `panel` has the result. |
-| `load_caption(lines)` | Sets the caption's text, in printable ASCII. At 160 by 120, a line holds 26 characters. |
+| `load_caption(lines)` | Sets the caption's text. At 160 by 120, a line holds 26 characters. |
 | `is_lamp_lit(camera)` | Says whether the camera is in the picture that the last scanned line belongs to. |
 | `counts(camera)` | Returns how many of its frames were begun, shown, dropped and repeated. |
 | `sound_delay()` | Returns how many samples late the sound is. |
 
 - If a camera restarts partway through a frame and you don't renumber it, that frame is dropped once one of its lines comes twice. A restart can't be noticed if no line comes twice: if the new frame loses just the lines that the old one had sent, its bottom goes on air under the old top.
 - A source is `:camera(n)` or `:black`. An effect is `:dissolve`, or a `:wipe` that's `:left_to_right`, `:top_to_bottom`, `:box`, `:diamond` or `:iris`. A caption or an inset is `:off`, `:cued` (on the preview) or `:on_air` (on both). A band is `:see_through` or `:solid`.
+- A caption is printable ASCII, and what usually comes with words pasted from a hymnal: curly quotes, en and em dashes and no-break spaces are drawn as plain ones, and one carriage return at the end of a line is ignored. Anything else, such as an accented letter, is refused, and the last caption stays.
 - A pixel is RGB565, in two bytes with the low one first. Use `rgb`, `to_rgb`, `pixel_at` and `set_pixel`.
 - By default the sound takes the delay of the camera on air, so it can skip at a cut. For music, set `lip_sync: :steady` in the Setup. That never skips, but can be half a frame out, or a frame and a half if you send each frame's lines all at once.
 
@@ -132,13 +133,13 @@ These rules are about calls that return. The last section says which calls panic
 - An `:auto` of n frames that's left to run swaps the program and the preview in its nth picture, except that the preview takes any source that's waiting. One that's pressed during another transition is accepted, but does nothing.
 - `:program` ends any transition. From the next picture, no camera is on air but the chosen one and the inset's.
 - A choice for the preview changes no pixel of the program, no lamp, and not which camera the sound follows, until a `:cut` or an `:auto` is pressed with no transition running.
-- `load_caption` accepts exactly the text that's printable ASCII and fits.
+- `load_caption` accepts exactly the text that fits, and is printable ASCII, curly quotes, en and em dashes and no-break spaces. Each of those takes one character's room, and one carriage return at the end of a line is ignored.
 - A call that's refused changes nothing, except that a repeated line costs its frame if that's unfinished.
 - `receive_line`, `scan_line`, `press` and `load_caption` never ask for memory. Nor does `run_frame`, apart from whatever your `shoot` does.
 
 ## What's tested, or checked as it runs
 - The program, the preview, the sound, the lamps and the counts are compared with a slow model, under random clocks, lost and repeated lines, and buttons, including the inset's and the band's. Another test lights each camera in turn, and sees whether the program changes. The inset is also compared with a plain layout, in studios of up to 50 by 50.
-- Drawing a caption's letters from its text, and choosing the rows of its band, are only tested, against a plain layout at three sizes of letter and with both bands. The proved rules start from the letters and the band as they were drawn.
+- Drawing a caption's letters from its text, and choosing the rows of its band, are only tested, against a plain layout at three sizes of letter and with both bands. So is that pasted words look as typed ones do. The proved rules start from the letters and the band as they were drawn.
 - The rules on `run_frame` are proved with this package's own `shoot` functions, and not with yours.
 - Which lines a `Simulation` shoots and when, how it numbers its frames, that `shoot` starts from black, and the sound that it passes on are only tested, mostly against a studio that's run by hand. Cameras and a microphone that record the time show that its sound is in step with its picture, and that `:steady` is about half a frame out at most, for clocks within 1% of the studio's.
 - A camera that restarts, goes back and skips at random is compared with a log of all that it sent.

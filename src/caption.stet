@@ -62,28 +62,38 @@ pub fn Caption.load(edit self, lines: [Str]) {
   grid = Grid.of(@letters.shape)
   room = grid.room()
   for line in lines {
-    if first_unknown(line) is some(character) { fail CaptionError.unknown_character(character) }
+    if first_unknown(without_return(line)) is some(character) {
+      fail CaptionError.unknown_character(character)
+    }
   }
 
-  if lines.size > room.lines or lines.any(line => line.size > room.columns) {
+  if lines.size > room.lines
+      or lines.any(line => without_return(line).char_count() > room.columns) {
     fail CaptionError.too_large(room)
   }
 
   @letters.clear()
   first = grid.height - lines.size * cell_height
   for index, line in lines {
-    grid.draw_line(edit @letters, line, first + index * cell_height)
+    grid.draw_line(edit @letters, without_return(line), first + index * cell_height)
   }
 
   @bottom = grid.height * grid.dot
   @top = if lines.is_empty() { @bottom } else { (first - padding) * grid.dot }
 }
 
+// A line that's pasted may end with a carriage return, which isn't part of its words.
+fn without_return(line: Str) -> Str {
+  claim result == words_of(line)
+
+  line.trim_suffix("\r")
+}
+
 fn first_unknown(line: Str) -> Char? {
-  claim (result is none) == every character in line.chars { ' ' <= character <= '~' }
+  claim (result is none) == every character in line.chars { is_drawn(character) }
 
   for character in line.chars {
-    if character is not ' '..='~' { return character }
+    if font.glyph_for(character) is none { return character }
   }
 
   none
@@ -175,16 +185,21 @@ fn Grid.room(self) -> CaptionRoom {
 }
 
 fn Grid.draw_line(self, edit letters: Picture, text: Str, top: Size) {
-  require @fits(letters.shape), text.size * cell_width <= @width, top + cell_height <= @height
+  require @fits(letters.shape),
+    text.char_count() * cell_width <= @width,
+    top + cell_height <= @height
   claim letters.shape == old letters.shape
   claim if is_stencil(old letters.bytes) { is_stencil(letters.bytes) }
 
-  left = (@width - text.size * cell_width + 1) / 2
-  for index, byte in text.bytes {
-    character = font.Printable.of(byte) else panic("the text was checked as it was loaded")
+  count = text.char_count()
+  left = (@width - count * cell_width + 1) / 2
+  var rest = text
+  for index in 0..count {
+    character = rest.next_char() else panic("the characters were just counted")
+    glyph = font.glyph_for(character) else panic("the text was checked as it was loaded")
     for y in 0..glyph_height {
       for x in 0..glyph_width {
-        if font.has_dot(character, x, y) {
+        if font.has_dot(glyph, x, y) {
           letters.fill_square(
             (left + index * cell_width + x) * @dot,
             (top + y) * @dot,
@@ -233,8 +248,17 @@ spec fn is_keyed(band: Band, line: [u8], before: [u8], letters: [u8], done: Int)
 
 pub spec fn is_printable(lines: [Str]) -> Bool {
   every line in lines {
-    every character in line.chars { ' ' <= character <= '~' }
+    every character in words_of(line).chars { is_drawn(character) }
   }
+}
+
+spec fn is_drawn(character: Char) -> Bool {
+  ' ' <= character <= '~'
+    or Int(character) is 0xa0 | 0x2013 | 0x2014 | 0x2018 | 0x2019 | 0x201c | 0x201d
+}
+
+spec fn words_of(line: Str) -> Str {
+  if line.size > 0 and line[line.size - 1] == '\r' { line[..line.size - 1] } else { line }
 }
 
 // A character takes 6 by 10 dots, and the band 3 more above, clear of the picture's last sixteenth.
@@ -242,5 +266,5 @@ pub spec fn is_printable(lines: [Str]) -> Bool {
 pub spec fn has_room(shape: Shape, lines: [Str]) -> Bool {
   dot = max(min(shape.width / 160, shape.height / 120), 1)
   (lines.size == 0 or (10 * lines.size + 3) * dot <= shape.height - shape.height / 16)
-    and every line in lines { 6 * line.size * dot <= shape.width }
+    and every line in lines { 6 * words_of(line).char_count() * dot <= shape.width }
 }

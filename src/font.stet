@@ -9,6 +9,19 @@ pub type Printable = u8 where ' ' <= it <= '~'
 const drawing: [u8] = embed "font.txt"
 const glyphs: [u64; 95] = read_glyphs()
 
+// Returns the glyph that a character is drawn with, if there is one. An accented letter has none,
+// since dropping its accent can change a word.
+pub fn glyph_for(character: Char) -> Printable? {
+  match character {
+    ' '..='~' => u8(Int(character))
+    '\u{2018}' | '\u{2019}' => '\''  // Curly single quotes.
+    '\u{201c}' | '\u{201d}' => '"'   // Curly double quotes.
+    '\u{2013}' | '\u{2014}' => '-'   // En and em dashes.
+    '\u{a0}' => ' '                  // A no-break space.
+    else => none
+  }
+}
+
 // Whether a character has a dot at this place.
 pub fn has_dot(character: Printable, x: Size, y: Size) -> Bool {
   require x < glyph_width, y < glyph_height
