@@ -93,6 +93,9 @@ fn first_unknown(line: Str) -> Char? {
   claim (result is none) == every character in line.chars { is_drawn(character) }
 
   for character in line.chars {
+    invariant (every each in line.chars { is_drawn(each) })
+      == every each in _rest.chars { is_drawn(each) }
+
     if font.glyph_for(character) is none { return character }
   }
 
