@@ -93,16 +93,17 @@ pub fn Simulation.run_frame(
   @resume(studio)
   for row in 0..@setup.shape.height {
     invariant studio.setup == @setup and studio.row == row % @setup.shape.height
+
+    // The rows above this one are done, and no line that's sent from here on changes them.
     invariant has_pictures(@program, @preview, studio, row)
+
+    // Only these cameras send to the studio during the call, so `resume` needn't look again.
     invariant every each in @cameras { each.can_send_to(studio) }
 
     for edit camera in @cameras {
       invariant has_pictures(@program, @preview, studio, row)
-      invariant every each in @cameras { each.can_send_to(studio) }
 
       for _ in 0..camera.tick(@now) {
-        invariant has_pictures(@program, @preview, studio, row)
-
         shot = camera.next_shot(@now)
         @line.fill(0)
         shoot(shot, edit @line)
