@@ -93,14 +93,14 @@ A simulation can move from one studio to another, and either can be saved and pu
 - A pixel is RGB565, in two bytes with the low one first. Use `rgb`, `to_rgb`, `pixel_at` and `set_pixel`.
 - By default the sound takes the delay of the camera on air, so it can skip at a cut. For music, set `lip_sync: :steady` in the Setup. That never skips, but can be half a frame out, or a frame and a half if you send each frame's lines all at once.
 
-An hour of captioned transitions among four 160 by 120 cameras takes about 2 seconds on one core (bench/main.stet), or up to 4 with an inset.
+An hour of captioned transitions among four 160 by 120 cameras takes about 2 seconds on one core (bench/main.stet), or 3 to 5 with an inset.
 
 ## What's proved
 These rules are about calls that return. The last section says which calls panic, and what's only tested.
 
 **Pictures**
 - Each camera has one *frame on show* at a time. That's a full set of lines, byte for byte, which it sent from the top down with one frame number. Each new frame on show has a higher number than the last.
-- So no picture has parts of two frames, as long as no two frames share a number. If they do, the top of one can be joined to the bottom of the other. That can happen if a camera restarts, you don't renumber it, and no line comes twice.
+- So no picture has parts of two frames, as long as no two frames share a number. If they do, the top of one can be joined to the bottom of the other. That can happen if a camera restarts, you don't renumber it, and no line comes twice, since the restart then can't be noticed.
 - Once any line of an unfinished frame has come twice, that frame is never shown.
 - A picture's top line takes up each camera's newest whole frame, the buttons that have been pressed and the latest caption. Nothing changes the picture after that.
 - Every pixel is made from the frames on show: the main picture, then the inset over that, and then the caption. A source with no frame is black.
