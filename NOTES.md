@@ -4,8 +4,9 @@
 None.
 
 ## Rules that must always hold
-1. No picture, on the program or the preview, has parts of two frames from the same camera, even
-   if that camera is both in the main picture and in the inset.
+1. No picture, on the program or the preview, has parts of two frames from the same camera. That
+   holds if the camera is both in the main picture and in the inset, and however simulations and
+   studios are paired, saved or put back.
 2. A camera's lamp is lit exactly when some of that camera is in the program, inset included.
 3. Every frame that's repeated or dropped is counted once, against the camera that it came from.
 4. What I hear was recorded when the picture that I see was shot, unless that picture is a repeat or
@@ -15,13 +16,11 @@ None.
 6. Once the studio is set up, it asks for no more memory, however long the service runs.
 7. The inset never changes a pixel outside its border. While it's off or cued, it changes nothing on
    air: picture, sound or lamps.
-8. Every pixel of a solid band is navy, or the white of a letter.
-9. Whether the band is solid or see-through changes no pixel outside it.
-10. No picture has parts of two frames from a simulated camera, however simulations and studios are
-    paired, saved or put back.
-11. A source that I choose for the preview changes nothing on air until I make a further cut or
-    start another transition.
-12. Pasted words fit and look exactly as they would if I had typed them plainly.
+8. Every pixel of a solid band is navy, or the white of a letter, and making the band solid changes
+   no pixel outside it.
+9. A source that I choose for the preview changes nothing on air until I make a further cut or
+   start another transition.
+10. Pasted words fit and look exactly as they would if I had typed them plainly.
 
 ## Other rules
 - Every camera's repeats and drops are counted, whether or not it's on air, and a frame counts once
