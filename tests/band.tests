@@ -1,25 +1,19 @@
-// The cases of the ticket that added the solid band, as the package's users see them.
+// The band behind a caption's letters, and what a solid one hides from the lamps and the sound.
 import ../studio { Band, Button, Inset, Panel, Pixel, Setup, Shape, Side, Studio }
 import ./rig {
-  Pictures, blue, delay_after, empty_studio, flat, green, lamps, levels, scan, send, white,
+  Pictures, blue, delay_after, empty_studio, flat, green, lamps, levels, ready_studio, scan,
+  scan_rows, send, show_caption, white,
 }
 
 const navy = levels(0, 0, 8)
 const pale_blue = levels(16, 32, 20)
 
-// The cameras are white, blue and green, with the first on the program and the second on the
-// preview. A caption is on air, and the band's button hasn't been pressed.
-fn hymn_studio(width: Side = 160, height: Side = 120) -> Studio {
-  var mixer = empty_studio(width, height)
-  for camera, color in [white, blue, green] { send(edit mixer, camera, 0, color) }
-  mixer.press(:preview(:camera(1)))
-  mixer.load_caption(["Hymn 100"])
-  mixer.press(:caption(:on_air))
-  mixer
-}
+// Camera 0 is white here, since that shows through a band the most.
+const colors = [white, blue, green]
 
 fn solid_studio(width: Side = 160, height: Side = 120) -> Studio {
-  var mixer = hymn_studio(width, height)
+  var mixer = ready_studio(width, height, colors)
+  show_caption(edit mixer, ["Hymn 100"])
   mixer.press(:band(:solid))
   mixer
 }
@@ -42,7 +36,8 @@ test "a new studio's band is see-through, and its button changes nothing else on
 }
 
 test "the band goes solid on both outputs, and back to see-through" {
-  var mixer = hymn_studio()
+  var mixer = ready_studio(colors: colors)
+  show_caption(edit mixer, ["Hymn 100"])
   first = scan(edit mixer)
   expect rows_of(pale_blue, first.program, 0) == rows(100, 112)
 
@@ -75,10 +70,11 @@ test "a solid band is shown wherever the caption is, and stays solid while that'
 }
 
 test "a band that's chosen partway down waits for the next picture" {
-  var mixer = hymn_studio()
-  top = scan(edit mixer, 105).program
+  var mixer = ready_studio(colors: colors)
+  show_caption(edit mixer, ["Hymn 100"])
+  top = scan_rows(edit mixer, 105).program
   mixer.press(:band(:solid))
-  expect rows_of(pale_blue, top + scan(edit mixer, 15).program, 0) == rows(100, 112)
+  expect rows_of(pale_blue, top + scan_rows(edit mixer, 15).program, 0) == rows(100, 112)
   expect rows_of(navy, scan(edit mixer).program, 0) == rows(100, 112)
 }
 
@@ -121,7 +117,7 @@ test "a solid band lies over the inset and its border" {
 
 test "a solid band reaches both edges of a picture that isn't a whole number of words wide" {
   var mixer = solid_studio(323, 240)
-  program = scan(edit mixer, 240).program
+  program = scan(edit mixer).program
   for column in [0, 322] {
     expect rows_of(navy, program, column, width: 323) == rows(198, 223)
     expect program[197 * 323 + column] == white and program[224 * 323 + column] == white
@@ -139,7 +135,7 @@ test "an inset that's wholly behind a solid band on air has a dark lamp" {
   mixer.load_caption(verse(3))
   mixer.press(:choose_inset(low_inset))
   mixer.press(:inset(:on_air))
-  _ = scan(edit mixer, 20)
+  _ = scan_rows(edit mixer, 20)
   expect lamps(mixer) == [true, false, false]
 
   // Each of these brings some of the inset out, from the next picture.
@@ -150,9 +146,9 @@ test "an inset that's wholly behind a solid band on air has a dark lamp" {
     else => mixer.load_caption([])
   }
 
-  _ = scan(edit mixer, 100)
+  _ = scan_rows(edit mixer, 100)
   expect lamps(mixer) == [true, false, false]
-  _ = scan(edit mixer, 1)
+  _ = scan_rows(edit mixer, 1)
   expect lamps(mixer) == [true, false, true]
 }
 
@@ -170,10 +166,9 @@ test "a wipe's camera is dark until it comes out from behind a solid band" {
 test "a solid band that fills the picture puts out every lamp, even with a blank line on it" {
   var mixer = empty_studio(7, 13)
   send(edit mixer, 0, 0, white)
-  mixer.load_caption([""])
-  mixer.press(:caption(:on_air))
+  show_caption(edit mixer, [""])
   mixer.press(:band(:solid))
-  expect scan(edit mixer, 13).program == List.filled(7 * 13, navy)
+  expect scan(edit mixer).program == List.filled(7 * 13, navy)
   expect lamps(mixer) == [false, false, false]
 }
 

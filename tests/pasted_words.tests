@@ -1,13 +1,11 @@
 // Words that are pasted from a hymnal, as the package's users see them.
 import random
 import ../studio { CaptionError, CaptionRoom, Side, Studio }
-import ./rig { empty_studio, red, scan, send }
+import ./rig { ready_studio, scan, show_caption }
 
 fn captioned(lines: [Str], width: Side = 160, height: Side = 120) -> Studio {
-  var mixer = empty_studio(width, height)
-  send(edit mixer, 0, 0, red)
-  mixer.press(:caption(:on_air))
-  mixer.load_caption(lines)
+  var mixer = ready_studio(width, height)
+  show_caption(edit mixer, lines)
   mixer
 }
 
@@ -76,7 +74,7 @@ test "pasted words fit and look exactly as they would if they were typed" (
     lines = List.filled_by(rng.below(5), _ => any_line(edit rng, rng.below(width / 6 + 2)))
     expect refusal_of(edit pasted, lines.map(line => line.0[..]))
       == refusal_of(edit typed, lines.map(line => line.1[..]))
-    expect scan(edit pasted, 40) == scan(edit typed, 40)
+    expect scan(edit pasted) == scan(edit typed)
   }
 }
 

@@ -58,7 +58,7 @@ test "whatever a camera sends again, a picture is the newest frame whose lines e
 
     begun = frames_begun(log)
     newest = begun.last_where(frame => whole_frame(log, frame) is not none)
-    program = scan(edit mixer, height).program
+    program = scan(edit mixer).program
     if newest is some(frame) {
       shown.push(frame)
       expect program == whole_frame(log, frame)

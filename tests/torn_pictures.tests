@@ -1,23 +1,13 @@
 // Cameras that meet a frame which was left unfinished, as the package's users see them.
 import ../simulation { CameraClock, Shot, Simulation }
 import ../src/plain { line_of }
-import ../studio { Counts, Pixel, Setup, Shape, Studio, pixel_at, set_pixel }
-import ./rig { blue, green, red, scan, send, white }
-
-const setup = Setup {
-  shape: Shape { width: 160, height: 120 },
-  cameras: 1,
-  samples_per_frame: 1920,
-}
-
-fn one_camera_studio() -> Studio {
-  var mixer = Studio.new(setup)
-  mixer.press(:program(:camera(0)))
-  mixer
-}
+import ../studio { Counts, Pixel, Studio, set_pixel }
+import ./rig { blue, empty_studio, green, only_color, red, scan, send, white }
 
 // After 50 pictures, this camera is halfway down its frame 50.
-fn fast_camera() -> Simulation { Simulation.new(setup, [CameraClock { drift_ppm: 10_000 }]) }
+fn fast_camera() -> Simulation {
+  Simulation.new(empty_studio(cameras: 1).setup, [CameraClock { drift_ppm: 10_000 }])
+}
 
 // Returns the color of each picture, or none for one that isn't all one color.
 fn film(
@@ -35,14 +25,10 @@ fn film(
   })
 }
 
-fn only_color(picture: [Pixel]) -> Pixel? {
-  if picture.all(pixel => pixel == picture[0]) { picture[0] } else { none }
-}
-
 fn frame_count(shot: Shot) -> Pixel { u16(shot.frame) }
 
 test "a simulation doesn't finish the frame that another one left in a studio" {
-  var a = one_camera_studio(), b = one_camera_studio()
+  var a = empty_studio(cameras: 1), b = empty_studio(cameras: 1)
   var first = fast_camera(), second = fast_camera()
   _ = film(edit first, edit a, 50, _ => red)
   _ = film(edit second, edit b, 50, _ => blue)
@@ -51,14 +37,14 @@ test "a simulation doesn't finish the frame that another one left in a studio" {
 }
 
 test "a simulation that serves three studios doesn't finish its own earlier frame" {
-  var studios = List.filled(3, one_camera_studio()), simulation = fast_camera()
+  var studios = List.filled(3, empty_studio(cameras: 1)), simulation = fast_camera()
   for edit mixer in studios { _ = film(edit simulation, edit mixer, 50, frame_count) }
   expect film(edit simulation, edit studios[0], 4, frame_count) == [49, 49, 152, 153]
   expect studios[0].counts(0).dropped == 1
 }
 
 test "nor does one whose studio is put back to a saved copy" {
-  var mixer = one_camera_studio(), simulation = fast_camera()
+  var mixer = empty_studio(cameras: 1), simulation = fast_camera()
   when_new = copy mixer
   _ = film(edit simulation, edit mixer, 50, frame_count)
   after_fifty = copy mixer
@@ -71,11 +57,11 @@ test "nor does one whose studio is put back to a saved copy" {
 }
 
 test "a simulation that's saved and put back with its studio drops nothing" {
-  var mixer = one_camera_studio(), simulation = fast_camera()
+  var mixer = empty_studio(cameras: 1), simulation = fast_camera()
   _ = film(edit simulation, edit mixer, 50, frame_count)
   saved = (copy mixer, copy simulation)
   _ = film(edit simulation, edit mixer, 50, frame_count)
-  mixer = one_camera_studio()
+  mixer = empty_studio(cameras: 1)
   _ = film(edit simulation, edit mixer, 50, frame_count)
   (mixer, simulation) = saved
   expect film(edit simulation, edit mixer, 4, frame_count) == [49, 50, 51, 52]
@@ -95,7 +81,7 @@ fn send_rows(edit mixer: Studio, frame: Int, top: Size, bottom: Size, color: Pix
 fn next_color(edit mixer: Studio) -> Pixel? { only_color(scan(edit mixer).program) }
 
 test "a camera that restarts partway through a frame doesn't finish it" {
-  var mixer = one_camera_studio()
+  var mixer = empty_studio(cameras: 1)
   for frame in 0..3 {
     send(edit mixer, 0, frame, red)
     _ = scan(edit mixer)
@@ -112,7 +98,7 @@ test "a camera that restarts partway through a frame doesn't finish it" {
 }
 
 test "a repeated line only costs a frame that's unfinished, even if its pixels are the same" {
-  var mixer = one_camera_studio()
+  var mixer = empty_studio(cameras: 1)
   send(edit mixer, 0, 0, red)
   expect mixer.receive_line(0, 0, 5, line_of([red; 160])) fails :line_sent_twice
   expect next_color(edit mixer) == red

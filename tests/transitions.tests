@@ -1,13 +1,7 @@
 // Choosing sources during a transition, as the package's users see it.
 import ../studio { Button, Inset, Studio }
-import ./rig { Pictures, blue, empty_studio, flat, green, lamps, levels, red, scan, send }
-
-// The cameras are red, blue and green, with the first on the program and the second on the preview.
-fn ready_studio() -> Studio {
-  var mixer = empty_studio()
-  for camera, color in [red, blue, green] { send(edit mixer, camera, 0, color) }
-  mixer.press(:preview(:camera(1)))
-  mixer
+import ./rig {
+  Pictures, blue, flat, green, lamps, levels, ready_studio, red, scan, scan_rows, show_caption,
 }
 
 // Returns a studio that has made this many pictures of a dissolve of 25.
@@ -41,10 +35,10 @@ test "a choice of program ends a transition from the next picture, under the ins
   var mixer = dissolving(10), expected = ready_studio()
   set_overlays(edit mixer)
   set_overlays(edit expected)
-  _ = scan(edit mixer, 60)
+  _ = scan_rows(edit mixer, 60)
   mixer.press(:program(:black))
-  expect scan(edit mixer, 1).program == eleventh_picture.program[..160]
-  _ = scan(edit mixer, 59)
+  expect scan_rows(edit mixer, 1).program == eleventh_picture.program[..160]
+  _ = scan_rows(edit mixer, 59)
 
   expected.press(:program(:black))
   expect scan(edit mixer) == scan(edit expected)
@@ -54,8 +48,7 @@ test "a choice of program ends a transition from the next picture, under the ins
 fn set_overlays(edit mixer: Studio) {
   mixer.press(:choose_inset(Inset { source: :camera(2), corner: :top_right, size: :third }))
   mixer.press(:inset(:on_air))
-  mixer.load_caption(["Amen"])
-  mixer.press(:caption(:on_air))
+  show_caption(edit mixer, ["Amen"])
 }
 
 test "a source that's lined up just before a transition ends goes to the preview, and not on air" {
