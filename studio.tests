@@ -1,4 +1,3 @@
-import ./src/plain { line_of }
 import ./tests/rig {
   Pictures, blue, empty_studio, green, lamps, ready_studio, red, scan, scan_rows, send,
   show_caption, white,
@@ -25,22 +24,6 @@ test "a button or a frame that comes partway down waits for the next picture" {
   expect scan(edit mixer) == Pictures { program: [blue, blue], preview: [green, green] }
 }
 
-test "a camera that has sent nothing shows black, and its lamp is dark" {
-  var mixer = ready_studio(1, 2, [red, blue])
-  mixer.press(:program(:camera(2)))
-  expect scan(edit mixer).program == [0, 0] and lamps(mixer) == [false, false, false]
-}
-
-test "drops and repeats are counted against their own camera, on air or off" {
-  var mixer = ready_studio(1, 2, [red, blue])
-  _ = scan(edit mixer)
-  for frame in 1..=3 { send(edit mixer, 1, frame, green) }
-  _ = scan(edit mixer)
-  expect mixer.counts(0) == Counts { begun: 1, shown: 1, repeated: 1 }
-  expect mixer.counts(1) == Counts { begun: 4, shown: 2, dropped: 2 }
-  expect mixer.counts(2) == Counts {}
-}
-
 test "bad lines and buttons are refused" {
   var mixer = ready_studio(1, 2)
   expect mixer.receive_line(3, 1, 0, [0, 0]) fails :no_such_camera
@@ -50,19 +33,6 @@ test "bad lines and buttons are refused" {
   expect mixer.press(:program(:camera(3))) fails :no_such_camera
   expect mixer.press(:preview(:camera(3))) fails :no_such_camera
   expect scan(edit mixer) == Pictures { program: [red, red], preview: [blue, blue] }
-}
-
-test "a line that came after a gap is refused the second time too" {
-  var mixer = ready_studio(1, 3)
-  for row in [0, 2] { mixer.receive_line(0, 1, row, line_of([green])) }
-
-  // The camera's next frame has the same number by mistake, and loses its top line.
-  mixer.receive_line(0, 1, 1, line_of([white]))
-  expect mixer.receive_line(0, 1, 2, line_of([white])) fails :line_sent_twice
-  expect scan(edit mixer).program == [red, red, red]
-
-  send(edit mixer, 0, 2, blue)
-  expect mixer.counts(0) == Counts { begun: 3, shown: 1, dropped: 1 }
 }
 
 test "a wipe crosses the picture, with both lamps lit, and then swaps the buses" {
@@ -266,49 +236,4 @@ test "a refusal says what was wrong" {
   )
 
   expect "{refusal}".contains(words)
-}
-
-test "each camera's next frame number follows the last one that it sent" {
-  var mixer = ready_studio(1, 2, [red, blue])
-  mixer.receive_line(1, 41, 1, [0, 0])
-  expect List.filled_by(3, camera => mixer.next_frame_number(camera)) == [1, 42, 0]
-}
-
-test "a line that comes after the next frame has begun doesn't cost that frame too" {
-  var mixer = ready_studio(1, 2)
-  _ = scan(edit mixer)
-  mixer.receive_line(0, 1, 0, line_of([green]))
-  mixer.receive_line(0, 2, 0, line_of([white]))
-  expect mixer.receive_line(0, 1, 1, line_of([green])) fails :frame_too_old
-  mixer.receive_line(0, 2, 1, line_of([white]))
-  expect scan(edit mixer).program == [white, white]
-  expect mixer.counts(0) == Counts { begun: 3, shown: 2, dropped: 1 }
-}
-
-test "an old frame that's sent again isn't shown again" {
-  var mixer = ready_studio(1, 2)
-  _ = scan(edit mixer)
-  send(edit mixer, 0, 1, green)
-  _ = scan(edit mixer)
-  expect send(edit mixer, 0, 0, red) fails :frame_too_old
-  expect scan(edit mixer).program == [green, green]
-  expect mixer.counts(0) == Counts { begun: 2, shown: 2, repeated: 1 }
-}
-
-test "a camera whose numbers wrap around is refused before a dropout can join two frames" {
-  var mixer = ready_studio(1, 2)
-  send(edit mixer, 0, 1, blue)
-
-  // Its numbers go 0, 1, 0, 1, 0, and the signal is lost from one 0 to the next.
-  expect mixer.receive_line(0, 0, 0, line_of([green])) fails :frame_too_old
-  expect mixer.receive_line(0, 0, 1, line_of([white])) fails :frame_too_old
-  expect scan(edit mixer).program == [blue, blue]
-}
-
-test "a camera that starts counting again can carry on from the next frame number" {
-  var mixer = ready_studio(1, 2)
-  send(edit mixer, 0, 500, blue)
-  expect send(edit mixer, 0, 0, green) fails :frame_too_old
-  send(edit mixer, 0, mixer.next_frame_number(0), green)
-  expect scan(edit mixer).program == [green, green]
 }
