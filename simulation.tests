@@ -1,11 +1,14 @@
-import ./studio { Button, Counts, LipSync, Shape, pixel_at, set_pixel }
+// Simulated cameras: their clocks, the lines that they shoot, and the studios that they meet.
+import random
+import ./studio { Button, Counts, LipSync, Pixel, Shape, pixel_at, set_pixel }
+import ./tests/rig { blue, empty_studio, only_color, red }
 
 const height = 10
 const samples_per_line = 4
 const samples_per_frame = height * samples_per_line
 
-// Camera 0 is on the program.
-fn rig(clocks: [CameraClock], lip_sync: LipSync = :tracking) -> (Studio, Simulation) {
+// The studio is one pixel wide, and camera 0 is on the program.
+fn simulated_studio(clocks: [CameraClock], lip_sync: LipSync = :tracking) -> (Studio, Simulation) {
   setup = Setup {
     shape: Shape { width: 1, height },
     cameras: clocks.size,
@@ -28,7 +31,7 @@ fn Simulation.film_a_clock(edit self, edit mixer: Studio) {
 }
 
 test "a fast camera drops frames, a slow one repeats them, and a true one does neither" {
-  var (mixer, simulation) = rig([
+  var (mixer, simulation) = simulated_studio([
     CameraClock { drift_ppm: 10_000, switch_on: 5 },
     CameraClock { drift_ppm: -10_000, switch_on: 5 },
     CameraClock { switch_on: 5 },
@@ -49,8 +52,11 @@ test "each new picture goes out with the sound that was recorded as it was shot"
   drifts: [SmallDrift; 2],
   lags: [Lag; 2],
 ) {
-  var (mixer, simulation) =
-    rig(List.filled_by(2, i => CameraClock { drift_ppm: drifts[i], switch_on: lags[i] }))
+  var (mixer, simulation) = simulated_studio(List.filled_by(2, i => CameraClock {
+    drift_ppm: drifts[i],
+    switch_on: lags[i],
+  }))
+
   mixer.press(:preview(:camera(1)))
   var on_air = 0, checked = 0
   for frame in 0..40 {
@@ -84,7 +90,8 @@ test "steady sound never skips, and is about half a frame at most from the pictu
 ) {
   // A frame can go out as soon as its last line arrives, which is one line short of a frame after
   // its first. A drift of up to 1% can save one more line.
-  var (mixer, simulation) = rig([CameraClock { drift_ppm: drift / 10, switch_on: lag }], :steady)
+  var (mixer, simulation) =
+    simulated_studio([CameraClock { drift_ppm: drift / 10, switch_on: lag }], :steady)
   for frame in 0..150 {
     simulation.film_a_clock(edit mixer)
     heard_at = frame * samples_per_frame - samples_per_frame * 3 / 2 + 1
@@ -97,7 +104,8 @@ test "steady sound never skips, and is about half a frame at most from the pictu
 }
 
 test "the youngest picture that a fast camera can give is two lines short of a frame old" {
-  var (mixer, simulation) = rig([CameraClock { drift_ppm: 6037 }]), delays = List<Int>()
+  var (mixer, simulation) = simulated_studio([CameraClock { drift_ppm: 6037 }])
+  var delays = List<Int>()
   for frame in 0..400 {
     simulation.film_a_clock(edit mixer)
     if frame >= 1 { delays.push(mixer.sound_delay() / samples_per_line) }
@@ -170,7 +178,7 @@ test "a simulation gives the pictures and sound of a studio that's run by hand" 
 }
 
 test "a camera that draws nothing doesn't broadcast what another camera sees" {
-  var (mixer, simulation) = rig([CameraClock {}, CameraClock {}])
+  var (mixer, simulation) = simulated_studio([CameraClock {}, CameraClock {}])
   for _ in 0..3 {
     simulation.run_frame(edit mixer, [i16(0); samples_per_frame], (shot, edit line) => {
       if shot.camera == 1 { set_pixel(edit line, 0, 0xffff) }
@@ -213,8 +221,10 @@ fn sketch(shot: Shot, is_drawn: [Bool; 11], edit line: [u8]) {
   }
 }
 
+// Cameras that something else has fed.
+
 test "a simulation carries on after a slide has been sent to its camera by hand" {
-  var (mixer, simulation) = rig([CameraClock { switch_on: 2 }])
+  var (mixer, simulation) = simulated_studio([CameraClock { switch_on: 2 }])
   for row in 0..height { mixer.receive_line(0, 0, row, [0xff, 0xff]) }
   simulation.film_a_clock(edit mixer)
   expect simulation.program == List.filled(2 * height, u8(0xff))
@@ -229,7 +239,7 @@ test "a simulation is back on air soon after anything else has fed its camera" (
   interruptions: [Interruption?; 8],
   lag: Lag,
 ) {
-  var (mixer, simulation) = rig([CameraClock { switch_on: lag }])
+  var (mixer, simulation) = simulated_studio([CameraClock { switch_on: lag }])
   for interruption in interruptions {
     simulation.film_a_clock(edit mixer)
     number = mixer.next_frame_number(0)
@@ -253,5 +263,156 @@ test "a simulation is back on air soon after anything else has fed its camera" (
   shot_at = latest - (latest - simulation.cameras[0].clock.switch_on) % height
   for row in 0..height {
     expect pixel_at(simulation.program, row) == shot_at * samples_per_line + 1
+  }
+}
+
+// Cameras that meet a frame which was left unfinished.
+
+// After 50 pictures, this camera is halfway down its frame 50.
+fn fast_camera() -> Simulation {
+  Simulation.new(empty_studio(cameras: 1).setup, [CameraClock { drift_ppm: 10_000 }])
+}
+
+// Returns the color of each picture, or none for one that isn't all one color.
+fn film(
+  edit simulation: Simulation,
+  edit mixer: Studio,
+  pictures: Size,
+  color: fn(Shot) -> Pixel,
+) -> List<Pixel?> {
+  List.filled_by(pictures, _ => {
+    simulation.run_frame(edit mixer, [i16(0); 1920], (shot, edit line) => {
+      for x in 0..160 { set_pixel(edit line, x, color(shot)) }
+    })
+
+    only_color(simulation.program.load_le16s(pixel => pixel))
+  })
+}
+
+fn frame_count(shot: Shot) -> Pixel { u16(shot.frame) }
+
+test "a simulation doesn't finish the frame that another one left in a studio" {
+  var a = empty_studio(cameras: 1), b = empty_studio(cameras: 1)
+  var first = fast_camera(), second = fast_camera()
+  _ = film(edit first, edit a, 50, _ => red)
+  _ = film(edit second, edit b, 50, _ => blue)
+  expect film(edit second, edit a, 4, _ => blue) == [red, red, blue, blue]
+  expect a.counts(0).dropped == 1
+}
+
+test "a simulation that serves three studios doesn't finish its own earlier frame" {
+  var studios = List.filled(3, empty_studio(cameras: 1)), simulation = fast_camera()
+  for edit mixer in studios { _ = film(edit simulation, edit mixer, 50, frame_count) }
+  expect film(edit simulation, edit studios[0], 4, frame_count) == [49, 49, 152, 153]
+  expect studios[0].counts(0).dropped == 1
+}
+
+test "a simulation doesn't finish an earlier frame in a studio that's put back to a saved copy" {
+  var mixer = empty_studio(cameras: 1), simulation = fast_camera()
+  when_new = copy mixer
+  _ = film(edit simulation, edit mixer, 50, frame_count)
+  after_fifty = copy mixer
+  _ = film(edit simulation, edit mixer, 50, frame_count)
+  mixer = when_new
+  _ = film(edit simulation, edit mixer, 50, frame_count)
+  mixer = after_fifty
+  expect film(edit simulation, edit mixer, 4, frame_count) == [49, 49, 152, 153]
+  expect mixer.counts(0).dropped == 1
+}
+
+test "a simulation that's saved and put back with its studio drops nothing" {
+  var mixer = empty_studio(cameras: 1), simulation = fast_camera()
+  _ = film(edit simulation, edit mixer, 50, frame_count)
+  saved = (copy mixer, copy simulation)
+  _ = film(edit simulation, edit mixer, 50, frame_count)
+  mixer = empty_studio(cameras: 1)
+  _ = film(edit simulation, edit mixer, 50, frame_count)
+  (mixer, simulation) = saved
+  expect film(edit simulation, edit mixer, 4, frame_count) == [49, 50, 51, 52]
+  expect mixer.counts(0).dropped == 0
+}
+
+// Simulations and studios that are paired at random, saved and put back. Each picture is checked
+// against the frames that were really shot.
+
+const crew_shape = Shape { width: 2, height: 4 }
+const crew_setup = Setup { shape: crew_shape, cameras: 2, samples_per_frame: 0 }
+
+// A simulation, with the lines that each of its cameras has shot of its latest frame.
+data Crew { simulation: Simulation, lines: List<List<u8>> = [[], []] }
+
+// All that has been shot, which is never put back.
+data Archive { last_mark: Pixel = 0, frames: Set<(Size, List<u8>)> = Set() }
+
+// A frame's last pixel is always its own. Most of the others are black, so the tops of two frames
+// are often the same, or differ in just one pixel.
+fn Archive.draw(edit self, edit rng: random.Rng, shot: Shot, edit line: [u8]) {
+  for x in 0..crew_shape.width {
+    if rng.below(6) == 0 or (shot.row == crew_shape.height - 1 and x == crew_shape.width - 1) {
+      @last_mark += 1
+      set_pixel(edit line, x, @last_mark)
+    }
+  }
+}
+
+// Makes one picture, and returns what it shows of each camera.
+fn Crew.film(
+  edit self,
+  edit mixer: Studio,
+  edit archive: Archive,
+  edit rng: random.Rng,
+) -> List<List<u8>> {
+  @simulation.run_frame(edit mixer, [], (shot, edit line) => {
+    archive.draw(edit rng, shot, edit line)
+    edit lines = @lines[shot.camera]
+    if shot.row == 0 { lines.clear() }
+    lines.extend(line)
+    if shot.row == crew_shape.height - 1 { archive.frames.add((shot.camera, lines)) }
+  })
+
+  [@simulation.program, @simulation.preview]
+}
+
+// The slowest of these clocks takes four pictures over a frame, and the fastest shoots two in one.
+fn any_crew(edit rng: random.Rng) -> Crew {
+  clocks = List.filled_by(2, _ => CameraClock {
+    drift_ppm: 250_000 * (rng.below(8) - 3),
+    switch_on: rng.below(crew_shape.height),
+  })
+
+  Crew { simulation: Simulation.new(crew_setup, clocks) }
+}
+
+test "however simulations and studios are paired, each picture is a frame that was shot" (
+  seed: u32,
+) {
+  var rng = random.new(Int(seed)), archive = Archive {}, blank = Studio.new(crew_setup)
+  blank.press(:program(:camera(0)))
+  blank.press(:preview(:camera(1)))
+
+  // Copying one of these over another is how it's saved or put back.
+  var studios = List.filled(3, blank), crews = List.filled_by(3, _ => any_crew(edit rng))
+  for _ in 0..300 {
+    (first, second) = (rng.below(3), rng.below(3))
+    match rng.below(12) {
+      0 | 1 => studios[first] = studios[second]
+      2 | 3 => crews[first] = crews[second]
+      4 => studios[first] = blank
+      5 => crews[first] = any_crew(edit rng)
+      else => for camera, picture in crews[first].film(
+        edit studios[second],
+        edit archive,
+        edit rng,
+      ) {
+        if studios[second].counts(camera).shown > 0 { expect archive.frames.has((camera, picture)) }
+      }
+    }
+  }
+
+  // Each camera carries on. Even the slowest is back on air after two frames' time.
+  var later = Archive { last_mark: archive.last_mark }
+  for _ in 0..9 { _ = crews[0].film(edit studios[0], edit later, edit rng) }
+  for camera, picture in crews[0].film(edit studios[0], edit later, edit rng) {
+    expect later.frames.has((camera, picture))
   }
 }
