@@ -230,16 +230,17 @@ fn any_button(edit rng: random.Rng) -> Button {
   }
 }
 
-test "cameras, losses and buttons in any order give the model's pictures, sound, lamps and counts" (
-  seed: u32,
-) {
+test "random events give the model's answers where the band covers the whole picture" (seed: u32) {
   compare_with_model(seed, short)
 }
 
-test "they do so too where the band leaves some of the picture clear" (seed: u32) {
+test "random events give the model's answers where the band leaves some of the picture clear" (
+  seed: u32,
+) {
   compare_with_model(seed, tall)
 }
 
+// Cameras, losses and buttons in any order give the model's pictures, sound, lamps and counts.
 fn compare_with_model(seed: u32, shape: Shape) {
   var rng = random.new(Int(seed))
   samples = if rng.below(8) == 0 { 0 } else { rng.below(120) }

@@ -1,8 +1,63 @@
-// Choosing sources during a transition, as the package's users see it.
-import ../studio { Button, Inset, Studio }
+// Cuts, wipes and dissolves, their lamps, and the sources that are chosen while one is running.
+import ../studio { Button, Effect, Inset, Studio, rgb }
 import ./rig {
   Pictures, blue, flat, green, lamps, levels, ready_studio, red, scan, scan_rows, show_caption,
 }
+
+test "a cut swaps the program and the preview, and moves the lamp" {
+  var mixer = ready_studio(1, 2)
+  expect scan(edit mixer) == Pictures { program: [red, red], preview: [blue, blue] }
+  expect lamps(mixer) == [true, false, false]
+
+  mixer.press(:cut)
+  expect lamps(mixer) == [true, false, false]
+  expect scan(edit mixer) == Pictures { program: [blue, blue], preview: [red, red] }
+  expect lamps(mixer) == [false, true, false]
+}
+
+test "a wipe crosses the picture, with both lamps lit, and then swaps the buses" {
+  var mixer = ready_studio(3, 1)
+  mixer.press(:auto(:wipe(:left_to_right), 3))
+  expect scan(edit mixer).program == [blue, red, red] and lamps(mixer) == [true, true, false]
+  expect scan(edit mixer) == Pictures { program: [blue, blue, red], preview: [blue, blue, blue] }
+  expect scan(edit mixer) == Pictures { program: [blue, blue, blue], preview: [red, red, red] }
+  expect lamps(mixer) == [false, true, false] and mixer.panel.transition is none
+}
+
+test "a dissolve blends the two cameras" {
+  var mixer = ready_studio(5, 1)
+  mixer.press(:auto(:dissolve, 2))
+  expect scan(edit mixer).program == List.filled(5, rgb(128, 0, 128))
+  expect lamps(mixer) == [true, true, false]
+}
+
+test "a slow transition doesn't light the next lamp until that camera can be seen" {
+  var mixer = ready_studio(32, 1)
+  mixer.press(:auto(each(Effect.dissolve, :wipe(:left_to_right)), 64))
+  expect scan(edit mixer).program == List.filled(32, red) and lamps(mixer) == [true, false, false]
+  expect scan(edit mixer).program != List.filled(32, red) and lamps(mixer) == [true, true, false]
+}
+
+test "a lamp goes out as soon as a wipe has covered its camera" {
+  var mixer = ready_studio(2, 1)
+  mixer.press(:auto(:wipe(:diamond), 10))
+  for _ in 0..6 { expect scan(edit mixer).program == [red, red] }
+  expect scan(edit mixer).program == [blue, blue] and lamps(mixer) == [false, true, false]
+  expect mixer.panel.transition is not none
+}
+
+test "a second auto is ignored, and a cut ends the transition" {
+  var mixer = ready_studio(4, 1)
+  mixer.press(:auto(:wipe(:left_to_right), 4))
+  _ = scan(edit mixer)
+  mixer.press(:auto(:dissolve, 1))
+  expect scan(edit mixer).program == [blue, blue, red, red]
+
+  mixer.press(:cut)
+  for _ in 0..3 { expect scan(edit mixer).program == [blue, blue, blue, blue] }
+}
+
+// Choosing sources during a transition.
 
 // Returns a studio that has made this many pictures of a dissolve of 25.
 fn dissolving(pictures: Size) -> Studio {
