@@ -1,7 +1,7 @@
 // Simulated cameras: their clocks, the lines that they shoot, and the studios that they meet.
 import random
 import ./studio { Button, Counts, LipSync, Pixel, Shape, pixel_at, set_pixel }
-import ./tests/rig { blue, empty_studio, only_color, red }
+import ./tests/rig { blue, empty_studio, green, only_color, red }
 
 const height = 10
 const samples_per_line = 4
@@ -298,6 +298,20 @@ test "a simulation doesn't finish the frame that another one left in a studio" {
   _ = film(edit second, edit b, 50, _ => blue)
   expect film(edit second, edit a, 4, _ => blue) == [red, red, blue, blue]
   expect a.counts(0).dropped == 1
+}
+
+test "a simulation finishes the frame that another one left, if their tops are the same" {
+  var a = empty_studio(cameras: 1), b = empty_studio(cameras: 1)
+  var first = fast_camera(), second = fast_camera()
+  _ = film(edit first, edit a, 50, shot => if shot.row < 119 { red } else { green })
+  _ = film(edit second, edit b, 50, shot => if shot.row < 119 { red } else { blue })
+  for bottom in [green, blue] {
+    _ = film(edit second, edit a, 1, shot => if shot.row < 119 { red } else { blue })
+    expect second.program.load_le16s(pixel => pixel)
+      == List.filled(119 * 160, red) + List.filled(160, bottom)
+  }
+
+  expect a.counts(0) == Counts { begun: 53, shown: 51 }
 }
 
 test "a simulation that serves three studios doesn't finish its own earlier frame" {

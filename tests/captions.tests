@@ -2,7 +2,9 @@
 import random
 import ../src/plain { line_of, plain_blend }
 import ../studio { Band, CaptionError, CaptionMode, CaptionRoom, Setup, Shape, Side, Studio }
-import ./rig { lamps, ready_studio, scan, scan_rows, show_caption, white }
+import ./rig {
+  empty_studio, flat, lamps, levels, ready_studio, red, scan, scan_rows, send, show_caption, white,
+}
 
 test "a cued caption is on the preview, and one that's on air is on both" {
   var mixer = ready_studio(6, 13)
@@ -132,6 +134,18 @@ test "an accent or any other carriage return is refused, and the last caption st
   (line, character) = each(("Noël", 'ë'), ("A\rmen", '\r'), ("Amen\r\r", '\r'), ("Amen\r\n", '\r'))
   expect mixer.load_caption([line]) fails :unknown_character(character)
   expect scan(edit mixer) == before
+}
+
+test "a lone carriage return is a blank line, and an accent is refused before a line's length" {
+  var mixer = empty_studio(cameras: 1), expected = flat(red)
+  expected[100 * 160..113 * 160].fill(levels(0, 0, 8))
+  send(edit mixer, 0, 0, red)
+  mixer.press(:band(:solid))
+  show_caption(edit mixer, ["\r"])
+  expect scan(edit mixer).program == expected
+
+  expect mixer.load_caption(["a".repeat(27), "Noël é"]) fails :unknown_character('\u{eb}')
+  expect scan(edit mixer).program == expected
 }
 
 // Each character that a hymnal may have, with what would be typed for it.

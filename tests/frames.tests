@@ -79,6 +79,54 @@ test "a camera that starts counting again can carry on from the next frame numbe
   expect scan(edit mixer).program == [green, green]
 }
 
+test "one stray high number freezes a camera, with its lamp lit, until the caller renumbers it" {
+  var mixer = empty_studio(cameras: 1)
+  send(edit mixer, 0, 0, red)
+  _ = scan(edit mixer)
+  mixer.receive_line(0, 1_000_000, 0, line_of([red; 160]))
+  for frame in 1..=3 {
+    for row in 0..120 {
+      expect mixer.receive_line(0, frame, row, line_of([blue; 160])) fails :frame_too_old
+    }
+
+    expect next_color(edit mixer) == red and lamps(mixer) == [true]
+  }
+
+  expect mixer.next_frame_number(0) == 1_000_001
+  send(edit mixer, 0, 1_000_001, blue)
+  expect next_color(edit mixer) == blue
+  expect mixer.counts(0) == Counts { begun: 3, shown: 2, dropped: 1, repeated: 3 }
+}
+
+test "numbers may be negative or skip, and a line out of turn is accepted but costs its frame" {
+  var mixer = empty_studio(cameras: 1)
+  send(edit mixer, 0, -2, red)
+  expect next_color(edit mixer) == red and mixer.next_frame_number(0) == -1
+
+  for (top, bottom) in [(0, 5), (6, 7), (5, 6), (7, 120)] {
+    expect send_rows(edit mixer, 0, top, bottom, green) == 0
+  }
+
+  expect next_color(edit mixer) == red
+  send(edit mixer, 0, 7, blue)
+  expect next_color(edit mixer) == blue
+  expect mixer.counts(0) == Counts { begun: 3, shown: 2, dropped: 1, repeated: 1 }
+}
+
+test "a line is refused for its camera, its row or its size before its number, and costs nothing" {
+  var mixer = empty_studio(cameras: 1)
+  expect send_rows(edit mixer, 5, 0, 60, red) == 0
+  short = line_of([red; 159])
+  expect mixer.receive_line(1, 4, 120, short) fails :no_such_camera
+  expect mixer.receive_line(0, 4, 120, short) fails :no_such_row
+  for (frame, row) in [(4, 59), (5, 59), (6, 0)] {
+    expect mixer.receive_line(0, frame, row, short) fails :wrong_line_size
+  }
+
+  expect send_rows(edit mixer, 5, 60, 120, red) == 0
+  expect next_color(edit mixer) == red and mixer.counts(0) == Counts { begun: 1, shown: 1 }
+}
+
 // Lines that come twice.
 
 test "a line that came after a gap is refused the second time too" {

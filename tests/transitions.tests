@@ -138,3 +138,29 @@ test "the latest choice for the preview waits until a cut or a choice of program
     expect scan(edit mixer) == Pictures { program: flat(program), preview: flat(green) }
   }
 }
+
+test "an auto that's pressed behind a waiting preview is ignored, and works once that's taken" {
+  var mixer = dissolving(10)
+  wipe = Button.auto(:wipe(:left_to_right), 2)
+  mixer.press(:preview(:camera(2)))
+  mixer.press(wipe)
+  expect mixer.panel.preview == :camera(1) and mixer.panel.next_preview == :camera(2)
+  expect scan(edit mixer) == eleventh_picture
+
+  for _ in 12..25 { _ = scan(edit mixer) }
+  expect scan(edit mixer) == Pictures { program: flat(blue), preview: flat(green) }
+  expect mixer.panel.next_preview is none
+
+  mixer.press(wipe)
+  expect scan(edit mixer).program[..160] == List.filled(80, green) + List.filled(80, blue)
+  expect lamps(mixer) == [false, true, true]
+}
+
+test "choosing the incoming camera for the program leaves it on the preview too" {
+  var mixer = dissolving(10)
+  for button in [Button.program(:camera(1)), :cut] {
+    mixer.press(button)
+    expect scan(edit mixer) == Pictures { program: flat(blue), preview: flat(blue) }
+    expect lamps(mixer) == [false, true, false]
+  }
+}
