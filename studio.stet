@@ -2,12 +2,15 @@
 //
 // Give it each camera's lines as they're shot, with `receive_line`, and call `scan_line` once for
 // each line of the output. All of its buffers are made by `Studio.new`.
+//
+// The terms that the claims use are defined in specs/studio.stet, and the lemmas are in
+// proofs/studio.stet.
 
 pub module
 
 must only panic explicitly
 
-part proofs/studio
+part specs/studio, proofs/studio
 
 import ./src/caption { Caption, has_room, is_printable }
 import ./src/delay_line { DelayLine, is_faded }
@@ -463,226 +466,4 @@ simd fn Studio.shrink_inset(edit self) {
     :black => out.fill(0)
     :camera(camera) => shrink_line(@stores[camera], chosen.size.block, @row - area.top, edit out)
   }
-}
-
-// A pixel of the program picture that the last scanned line belongs to.
-pub spec fn Studio.program_color(self, x: Int, row: Int) -> Int {
-  outgoing = @source_color(@scene.panel().program, x, row)
-  incoming = @source_color(@scene.panel().preview, x, row)
-  @scene.program_color(x, row, outgoing, incoming, @inset_color(x, row))
-}
-
-pub spec fn Studio.preview_color(self, x: Int, row: Int) -> Int {
-  @scene.preview_color(x, row, @source_color(@scene.panel().preview, x, row), @inset_color(x, row))
-}
-
-pub spec fn Studio.has_same_pictures(self, other: Studio) -> Bool {
-  every row in 0..@setup.shape.height {
-    every x in 0..@setup.shape.width {
-      @program_color(x, row) == other.program_color(x, row)
-        and @preview_color(x, row) == other.preview_color(x, row)
-    }
-  }
-}
-
-// A source's pixel, as its camera sent it. It's black if there's no frame.
-spec fn Studio.source_color(self, source: Source, x: Int, row: Int) -> Int {
-  frame_color(@source_frame(source), x, row)
-}
-
-// The mean of the block of the inset's source that goes at this place.
-spec fn Studio.inset_color(self, x: Int, row: Int) -> Int {
-  chosen = @scene.panel().inset else return 0
-  (across, down) = (x - chosen.left(@setup.shape), row - chosen.top(@setup.shape))
-  block_color(@source_frame(chosen.source), chosen.n(), chosen.n() * across, chosen.n() * down)
-}
-
-spec fn Studio.source_frame(self, source: Source) -> [SentLine] {
-  :camera(camera) = source else return []
-  if camera < @stores.size { @stores[camera].frame_on_show() } else { [] }
-}
-
-internal spec fn Studio.waiting_picture(self, camera: Size) -> Picture? {
-  if camera < @stores.size { @stores[camera].waiting_picture() } else { none }
-}
-
-spec fn Studio.latest_caption(self) -> Caption {
-  if @has_new_caption { @next_caption } else { @scene.caption() }
-}
-
-// The number of the microphone's first sample in this line, counting both from the studio's start.
-spec fn Setup.sample_at(self, line: Int) -> Int { line * @samples_per_frame / @shape.height }
-
-// Whether the delay takes the sound of the line `now` back to the line `shot_at`, or as near as
-// three frames allow.
-spec fn Studio.is_in_step(self, now: Int, shot_at: Int) -> Bool {
-  @sound.delay
-    == min(@setup.sample_at(now) - @setup.sample_at(shot_at), 3 * @setup.samples_per_frame)
-}
-
-// The first of the outgoing source, the incoming source and the inset that's a camera with a frame,
-// and can be seen in that role.
-spec fn Studio.followed_camera(self) -> Size? {
-  for role in [Role.outgoing, :incoming, :inset] {
-    if @scene.source_seen_as(role) is some(:camera(camera))
-        and camera < @stores.size
-        and @stores[camera].has_picture {
-      return camera
-    }
-  }
-
-  none
-}
-
-// The rule for one line's sound, given the delay line as it was before and after.
-spec fn is_played(microphone: [i16], sound: [i16], before: DelayLine, after: DelayLine) -> Bool {
-  // A fade starts exactly when the delay changes, and is from the delay that was in use.
-  is_new = after.delay != before.delay
-  fade_left = if is_new { before.fade_size } else { before.fade_left }
-  after.old_delay == (if is_new { before.delay } else { before.old_delay })
-    and after.fade_left == max(fade_left - sound.size, 0)
-    and every at in 0..min(fade_left, sound.size) {
-      is_faded(
-        sound[at],
-        to: before.heard(microphone, at - after.delay),
-        from: before.heard(microphone, at - after.old_delay),
-        left: fade_left - at,
-        size: before.fade_size,
-      )
-    }
-    and every at in fade_left..sound.size {
-      sound[at] == before.heard(microphone, at - after.delay)
-    }
-    and every age in 0..=before.max_delay() {
-      after.past(age) == before.heard(microphone, microphone.size - 1 - age)
-    }
-}
-
-// Nobody is broadcast by a camera whose lamp is dark. If two studios differ only in what that
-// camera has sent, their programs are the same.
-pub proof fn a_dark_camera_is_never_on_air(a: Studio, b: Studio, camera: Size, x: Size, row: Size) {
-  require identical(b, Studio { ..a, stores: b.stores }), camera < a.setup.cameras
-  require every other, store in a.stores { other == camera or identical(store, b.stores[other]) }
-  require not a.is_lamp_lit(camera), not b.is_lamp_lit(camera), x < a.setup.shape.width
-  claim a.program_color(x, row) == b.program_color(x, row)
-
-  panel = a.scene.panel()
-  if not a.scene.has_pixel_from(:camera(camera)) {
-    scene.unseen_changes_nothing(
-      a.scene,
-      :camera(camera),
-      x,
-      row,
-      (
-        a.source_color(panel.program, x, row),
-        a.source_color(panel.preview, x, row),
-        a.inset_color(x, row),
-      ),
-      (
-        b.source_color(panel.program, x, row),
-        b.source_color(panel.preview, x, row),
-        b.inset_color(x, row),
-      ),
-    )
-  }
-}
-
-// A lit lamp is never a false alarm. In a dark church, a light in that camera would be broadcast.
-pub proof fn a_lit_camera_can_be_seen(studio: Studio, camera: Size) {
-  require camera < studio.setup.cameras, studio.is_lamp_lit(camera)
-  claim any row in 0..studio.setup.shape.height {
-    any x in 0..studio.setup.shape.width { studio.scene.lights_up(:camera(camera), x, row) }
-  }
-
-  scene.seen_changes_something(studio.scene, :camera(camera))
-}
-
-// With no transition, no camera is on air but the program's and the inset's.
-pub proof fn only_a_transition_airs_the_preview(studio: Studio, camera: Size) {
-  spec panel = studio.scene.panel()
-
-  require panel.transition is none, camera < studio.setup.cameras, studio.is_lamp_lit(camera)
-
-  claim panel.program == :camera(camera) or panel.program_inset()?.source == :camera(camera)
-}
-
-// The panel's other settings change no pixel of the program, no lamp, and not which camera the
-// sound follows.
-pub proof fn only_settings_on_air_are_broadcast(
-  a: Studio,
-  b: Studio,
-  camera: Size,
-  x: Int,
-  row: Int,
-) {
-  require a.setup == b.setup, identical(a.stores, b.stores)
-  require identical(a.scene.caption(), b.scene.caption())
-  require a.scene.panel().on_air() == b.scene.panel().on_air()
-
-  claim a.program_color(x, row) == b.program_color(x, row)
-  claim if camera < a.setup.cameras { a.is_lamp_lit(camera) == b.is_lamp_lit(camera) }
-  claim a.followed_camera() == b.followed_camera()
-
-  prove a.scene.source_seen_as(:outgoing) == b.scene.source_seen_as(:outgoing)
-  prove a.scene.source_seen_as(:incoming) == b.scene.source_seen_as(:incoming)
-  prove a.scene.source_seen_as(:inset) == b.scene.source_seen_as(:inset)
-}
-
-// The inset never changes a pixel outside its border, compared with having no inset at all.
-pub proof fn an_inset_stays_inside_its_border(studio: Studio, bare: Studio, x: Int, row: Int) {
-  require bare.is_without_inset(studio)
-  require if studio.scene.panel().inset is some(chosen) {
-    not chosen.covers(studio.setup.shape, x, row)
-  }
-
-  claim studio.program_color(x, row) == bare.program_color(x, row)
-  claim studio.preview_color(x, row) == bare.preview_color(x, row)
-}
-
-// Until it's on air, the inset changes no pixel of the program, no lamp, and not which camera the
-// sound follows. By `scan_line`'s claims, that camera is all that the sound takes from the picture.
-pub proof fn an_inset_off_air_changes_nothing(
-  studio: Studio,
-  bare: Studio,
-  camera: Size,
-  x: Int,
-  row: Int,
-) {
-  require bare.is_without_inset(studio), studio.scene.panel().inset_mode is :off | :cued
-  claim studio.program_color(x, row) == bare.program_color(x, row)
-  claim if camera < studio.setup.cameras { studio.is_lamp_lit(camera) == bare.is_lamp_lit(camera) }
-  claim studio.followed_camera() == bare.followed_camera()
-}
-
-// Whether this studio is on the same picture as another, but with no inset chosen.
-spec fn Studio.is_without_inset(self, other: Studio) -> Bool {
-  @setup == other.setup
-    and identical(@stores, other.stores)
-    and identical(@scene.caption(), other.scene.caption())
-    and @scene.panel() == Panel { ..other.scene.panel(), inset: none, inset_mode: :off }
-}
-
-// Nothing shows through a solid band, on either output, whatever is behind it.
-pub proof fn a_solid_band_is_navy_or_a_letter(studio: Studio, x: Int, row: Int) {
-  spec panel = studio.scene.panel()
-  spec color = if studio.scene.caption().has_letter(x, row) { 0xffff } else { 0x0008 }
-
-  require panel.band == :solid, studio.scene.caption().has_band(row)
-  require 0 <= row < studio.setup.shape.height
-
-  claim if panel.caption == :on_air { studio.program_color(x, row) == color }
-  claim if panel.caption is :cued | :on_air { studio.preview_color(x, row) == color }
-}
-
-// The band's setting changes no pixel outside the band's rows, or of an output with no caption.
-pub proof fn the_band_setting_stays_inside_the_band(a: Studio, b: Studio, x: Int, row: Int) {
-  spec mode = a.scene.panel().caption
-  spec is_outside = not a.scene.caption().has_band(row)
-
-  require a.setup == b.setup, identical(a.stores, b.stores)
-  require identical(a.scene.caption(), b.scene.caption())
-  require a.scene.panel() == Panel { ..b.scene.panel(), band: a.scene.panel().band }
-
-  claim if is_outside or mode != :on_air { a.program_color(x, row) == b.program_color(x, row) }
-  claim if is_outside or mode == :off { a.preview_color(x, row) == b.preview_color(x, row) }
 }
