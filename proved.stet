@@ -1,6 +1,7 @@
-// Rules that are claimed of a use of the package, and not of one call. Users can't import this.
+// Rules that are claimed of a use of the package, and not of one call, so each function here makes
+// the real calls. Users can't import this.
 import ./simulation { Simulation }
-import ./studio { Button, Effect, Frames, Panel, Source, Studio, Transition }
+import ./studio { Effect, Frames, Panel, Source, Studio, Transition }
 
 // A simulation asks for no memory of its own as it runs. This isn't claimed on `run_frame`, where
 // it would also forbid the caller's `shoot` to allocate.
@@ -41,16 +42,4 @@ pub fn choose_program(edit panel: Panel, source: Source, pictures: Size) {
 
   panel.press(:program(source))
   for _ in 0..pictures { panel.advance() }
-}
-
-// Choosing a source for the preview changes nothing on air. Two panels that are the same on air
-// then stay so, through any pictures and buttons, until a cut or an `:auto` with no transition
-// running.
-pub proof fn a_preview_stays_off_air(a: Panel, b: Panel, source: Source, button: Button) {
-  require a.on_air() == b.on_air()
-  claim a.pressed(:preview(source)).on_air() == b.on_air()
-  claim a.advanced().on_air() == b.advanced().on_air()
-  claim if a.transition is not none or button is not :cut | :auto(_, _) {
-    a.pressed(button).on_air() == b.pressed(button).on_air()
-  }
 }

@@ -1,4 +1,6 @@
 // The inset: a whole source, shrunk into a corner of the picture, inside a white border.
+part proofs/inset
+
 import ./panel { Source }
 import ./picture { Shape }
 import ./pixels { color_at }
@@ -94,13 +96,6 @@ pub spec fn Inset.left(self, shape: Shape) -> Int {
 pub spec fn Inset.top(self, shape: Shape) -> Int {
   if @corner is :top_left | :top_right { return shape.height / 16 + 1 }
   shape.height - shape.height / 16 - 1 - shape.height / @n()
-}
-
-// The inset is never cut off, and keeps at least its gaps from all four edges.
-pub proof fn an_inset_keeps_its_distance(inset: Inset, shape: Shape, x: Int, row: Int) {
-  require inset.fits(shape), inset.covers(shape, x, row)
-  claim shape.width / 16 <= x < shape.width - shape.width / 16
-  claim shape.height / 16 <= row < shape.height - shape.height / 16
 }
 
 // Whether a studio of this shape can show the inset. Three pixels each way are room enough.

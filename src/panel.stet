@@ -1,4 +1,6 @@
 // The mixer's control panel: which sources are selected, and what its buttons do.
+part proofs/panel
+
 import ./caption { Band }
 import ./inset { Inset }
 import ./picture { Shape }

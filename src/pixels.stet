@@ -2,6 +2,7 @@
 //
 // A line is a run of bytes, two for each pixel with the low byte first, so that a word can be
 // loaded at any pixel and a whole run can be copied at once.
+part proofs/pixels
 
 // Five bits of red at the top, then six of green and five of blue (RGB565).
 pub type Pixel = u16
@@ -137,30 +138,6 @@ spec fn mean(from: Int, to: Int, weight: Int) -> Int {
 
 // One of a word's four pixels.
 pub spec fn lane_of(word: u64, lane: Int) -> Int { level(word, 16 * lane, 0xffff) }
-
-// All of one pixel and none of the other is that pixel.
-pub proof fn blend_ends(from: Int, to: Int) {
-  require 0 <= from <= 0xffff, 0 <= to <= 0xffff
-  claim blended(from, to, 0) == from and blended(from, to, 32) == to
-}
-
-proof fn means_make_a_blend(mixed: u64, from: u64, to: u64, weight: Weight, lane: Int) {
-  require 0 <= lane < 4, is_mean(mixed, from, to, weight, 16 * lane, 31)
-  require is_mean(mixed, from, to, weight, 16 * lane + 5, 63)
-  require is_mean(mixed, from, to, weight, 16 * lane + 11, 31)
-  claim lane_of(mixed, lane) == blended(lane_of(from, lane), lane_of(to, lane), weight)
-
-  lane_has_channels(mixed, lane)
-  lane_has_channels(from, lane)
-  lane_has_channels(to, lane)
-}
-
-proof fn lane_has_channels(word: u64, lane: Int) {
-  require 0 <= lane < 4
-  claim level(word, 16 * lane, 31) == lane_of(word, lane) % 32 by bits
-  claim level(word, 16 * lane + 5, 63) == lane_of(word, lane) / 32 % 64 by bits
-  claim level(word, 16 * lane + 11, 31) == lane_of(word, lane) / 2048 by bits
-}
 
 spec fn is_mean(mixed: u64, from: u64, to: u64, weight: Weight, shift: Int, mask: u64) -> Bool {
   level(mixed, shift, mask)
