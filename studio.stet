@@ -413,7 +413,7 @@ fn Studio.match_sound_to_picture(edit self) {
     @sound.delay == old @sound.delay
   }
 
-  camera = @leading_camera() else return
+  camera = @find_followed_camera() else return
   began_at = @stores[camera].fresh_since() else return
   height = @setup.shape.height
   age = min(@now - began_at, max_delay_frames * height)
@@ -421,9 +421,9 @@ fn Studio.match_sound_to_picture(edit self) {
   @sound.set_delay((age * @setup.samples_per_frame).ceil_div(height))
 }
 
-// Returns the camera that the sound keeps step with. A lit lamp isn't enough, since an outgoing
-// camera that's only seen in the inset mustn't lead one that's in the main picture.
-fn Studio.leading_camera(self) -> Size? {
+// Returns the camera that the sound follows. A lit lamp isn't enough, since an outgoing camera
+// that's only seen in the inset mustn't come before one that's in the main picture.
+fn Studio.find_followed_camera(self) -> Size? {
   claim if result is some(camera) { camera < @setup.cameras and @is_lamp_lit(camera) }
   claim result == @followed_camera()
 

@@ -58,8 +58,7 @@ pub proof fn only_settings_on_air_are_broadcast(
   x: Int,
   row: Int,
 ) {
-  require a.setup == b.setup, identical(a.stores, b.stores)
-  require identical(a.scene.caption(), b.scene.caption())
+  require a.has_same_content(b)
   require a.scene.panel().on_air() == b.scene.panel().on_air()
 
   claim a.program_color(x, row) == b.program_color(x, row)
@@ -97,14 +96,6 @@ pub proof fn an_inset_off_air_changes_nothing(
   claim studio.followed_camera() == bare.followed_camera()
 }
 
-// Whether this studio is on the same picture as another, but with no inset chosen.
-spec fn Studio.is_without_inset(self, other: Studio) -> Bool {
-  @setup == other.setup
-    and identical(@stores, other.stores)
-    and identical(@scene.caption(), other.scene.caption())
-    and @scene.panel() == Panel { ..other.scene.panel(), inset: none, inset_mode: :off }
-}
-
 // Nothing shows through a solid band, on either output, whatever is behind it.
 pub proof fn a_solid_band_is_navy_or_a_letter(studio: Studio, x: Int, row: Int) {
   spec panel = studio.scene.panel()
@@ -122,8 +113,7 @@ pub proof fn the_band_setting_stays_inside_the_band(a: Studio, b: Studio, x: Int
   spec mode = a.scene.panel().caption
   spec is_outside = not a.scene.caption().has_band(row)
 
-  require a.setup == b.setup, identical(a.stores, b.stores)
-  require identical(a.scene.caption(), b.scene.caption())
+  require a.has_same_content(b)
   require a.scene.panel() == Panel { ..b.scene.panel(), band: a.scene.panel().band }
 
   claim if is_outside or mode != :on_air { a.program_color(x, row) == b.program_color(x, row) }

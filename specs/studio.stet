@@ -1,4 +1,4 @@
-// The terms that the claims in studio.stet are written in. None of this runs.
+// The terms that the studio's claims and lemmas are written in. None of this runs.
 part of studio
 
 // A pixel of the program picture that the last scanned line belongs to.
@@ -19,6 +19,19 @@ pub spec fn Studio.has_same_pictures(self, other: Studio) -> Bool {
         and @preview_color(x, row) == other.preview_color(x, row)
     }
   }
+}
+
+// Whether two studios have the same setup, frames and caption. Their panels may differ.
+spec fn Studio.has_same_content(self, other: Studio) -> Bool {
+  @setup == other.setup
+    and identical(@stores, other.stores)
+    and identical(@scene.caption(), other.scene.caption())
+}
+
+// Whether this studio is on the same picture as another, but with no inset chosen.
+spec fn Studio.is_without_inset(self, other: Studio) -> Bool {
+  @has_same_content(other)
+    and @scene.panel() == Panel { ..other.scene.panel(), inset: none, inset_mode: :off }
 }
 
 // A source's pixel, as its camera sent it. It's black if there's no frame.
