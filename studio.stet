@@ -176,15 +176,15 @@ pub fn Studio.receive_line(edit self, camera: Size, frame: Int, row: Size, line:
   spec setup = old @setup
   spec fits =
     camera < setup.cameras and row < setup.shape.height and line.size == setup.shape.line_size()
-  spec is_repeat = fits and (old @stores)[camera].has_received(frame, row)
+  spec is_duplicate = fits and (old @stores)[camera].has_received(frame, row)
 
   claim never allocates
-  claim succeeds == (fits and not (old @stores)[camera].has_passed(frame) and not is_repeat)
-  claim if is_repeat {
-    @stores[camera].has_noted_repeat(before: (old @stores)[camera])
+  claim succeeds == (fits and not (old @stores)[camera].has_passed(frame) and not is_duplicate)
+  claim if is_duplicate {
+    @stores[camera].has_noted_duplicate(before: (old @stores)[camera])
   }
 
-  claim if fails and not is_repeat { identical(self, old self) }
+  claim if fails and not is_duplicate { identical(self, old self) }
 
   claim if succeeds {
     @stores[camera].has_taken(
@@ -203,7 +203,7 @@ pub fn Studio.receive_line(edit self, camera: Size, frame: Int, row: Size, line:
   if line.size != @setup.shape.line_size() { fail Refusal.wrong_line_size }
   if @stores[camera].has_passed(frame) { fail Refusal.frame_too_old }
   if @stores[camera].has_received(frame, row) {
-    @stores[camera].note_repeat()
+    @stores[camera].note_duplicate()
     fail Refusal.line_sent_twice
   }
 

@@ -4,6 +4,7 @@
 // camera only writes to the first and the mixer only reads the last. They trade places, with no
 // copying, when the camera finishes a frame and when the mixer starts one.
 import ./picture { Picture, Shape }
+import ./progress { Progress }
 
 // What has become of one camera's frames.
 pub data Counts {
@@ -32,26 +33,22 @@ pub type FrameStore {
   waiting: Frame,
   showing: Frame,
 
-  // The number of the frame that the camera last sent a line of, and how many of that frame's
-  // lines, counting from the top, arrived before it was spoiled by a gap or a repeated line. If it
-  // has been, `has_arrived` says which lines have come since. A spoiled frame can't be finished,
-  // and is counted as dropped when the next one begins.
+  // The frame that the camera last sent a line of. If that's never finished, it's counted as
+  // dropped when the next one begins.
   pub readonly number: Int? = none,
-  rows: Size = 0,
-  is_spoiled: Bool = false,
-  has_arrived: List<Bool>,
+  progress: Progress,
 
   has_waiting: Bool = false,
   pub readonly has_picture: Bool = false,
-  is_repeat: Bool = false,
+  is_repeat: Bool = false,  // Whether the mixer has had to use the picture on show again.
 
   // Every line that the camera has sent, for the claims to compare the buffers with.
   pub readonly sent: ProofOnly<List<SentLine>> = proof_only([]),
 }
   claim @arriving.picture.shape == @shape and @waiting.picture.shape == @shape
   claim @showing.picture.shape == @shape
-  claim @rows <= @shape.height and if @number is none { @rows == 0 }
-  claim @has_arrived.size == @shape.height
+  claim if @number is none { @progress.stage == :between_frames }
+  claim @progress.height() == @shape.height
   claim if @number is some(latest) {
     @sent.size > 0
       and @sent[@sent.size - 1].number == latest
@@ -60,10 +57,10 @@ pub type FrameStore {
     @sent.size == 0
   }
 
-  claim if @number is some(number) and @rows < @shape.height and not @is_spoiled {
-    @rows > 0
-      and @arriving.top_line.index + @rows == @sent.size
-      and @arriving.holds(@sent, @rows)
+  claim if @number is some(number) and @progress.stage is :intact(rows) {
+    0 < rows < @shape.height
+      and @arriving.top_line.index + rows == @sent.size
+      and @arriving.holds(@sent, rows)
       and @sent[@arriving.top_line.index].number == number
   }
 
@@ -74,7 +71,7 @@ pub type FrameStore {
 
   // The pictures never go back to an earlier frame.
   claim if @has_waiting and @has_picture { @showing.number(@sent) < @waiting.number(@sent) }
-  claim if @number is some(latest) and @rows < @shape.height {
+  claim if @number is some(latest) and @progress.stage != :between_frames {
     (if @has_waiting { @waiting.number(@sent) < latest })
       and (if @has_picture { @showing.number(@sent) < latest })
   }
@@ -98,15 +95,15 @@ pub fn FrameStore.new(shape: Shape) -> FrameStore {
   }
 
   blank = Frame { picture: Picture.new(shape) }
-  has_arrived = List.filled(shape.height, false)
-  FrameStore { shape, arriving: blank, waiting: blank, showing: blank, has_arrived }
+  progress = Progress.new(shape.height)
+  FrameStore { shape, arriving: blank, waiting: blank, showing: blank, progress }
 }
 
 // Whether this is the camera's latest frame, and this line of it has already arrived.
 pub fn FrameStore.has_received(self, number: Int, row: Size) -> Bool {
   require row < @shape.height
 
-  @number == number and (row < @rows or (@is_spoiled and @has_arrived[row]))
+  @number == number and @progress.has(row)
 }
 
 // Whether a later frame than this one has begun.
@@ -116,15 +113,14 @@ pub fn FrameStore.has_passed(self, number: Int) -> Bool {
   @number is some(latest) and latest > number
 }
 
-// Whether a frame with this number is waiting to be finished, and what has arrived of it isn't just
+// Whether the frame with this number can still be finished, and what has arrived of it isn't just
 // the top `rows` lines of this picture.
 pub fn FrameStore.has_other_top(self, number: Int, picture: Picture, rows: Size) -> Bool {
   require picture.shape == @shape
 
   @number == number
-    and @is_partway()
-    and not @is_spoiled
-    and not (@rows == rows and @arriving.picture.has_same_top(picture, rows))
+    and @progress.stage is :intact(arrived)
+    and not (arrived == rows and @arriving.picture.has_same_top(picture, rows))
 }
 
 // Takes one line of the camera's frame with this number, at the time `now`.
@@ -146,8 +142,7 @@ pub fn FrameStore.receive(edit self, number: Int, row: Size, line: [u8], now: Si
     if @is_partway() { @counts.dropped += 1 }
     @counts.begun += 1
     @number = number
-    @rows = 0
-    @is_spoiled = false
+    @progress.begin_frame()
     @arriving.began_at = now
     @arriving.top_line = proof_only(Place { index: @sent.size })
   }
@@ -155,31 +150,23 @@ pub fn FrameStore.receive(edit self, number: Int, row: Size, line: [u8], now: Si
   @sent = proof_only(@sent + [SentLine { number, row, bytes: line, time: now }])
 
   // If a line has been lost, the buffer still has an older frame's line in its place.
-  if @is_spoiled or row != @rows {
-    if not @is_spoiled { @has_arrived.fill(false) }
-    @is_spoiled = true
-    @has_arrived[row] = true
-    return
-  }
+  is_in_turn = @progress.add(row)
+  if not is_in_turn { return }
 
   @arriving.picture.set_line(row, line)
-  @rows += 1
-  if @rows == @shape.height {
+  if @progress.stage == :between_frames {
     if @has_waiting { @counts.dropped += 1 }
     swap(edit @arriving, edit @waiting)
     @has_waiting = true
   }
 }
 
-// Notes that a line of the latest frame has come again. The camera may have restarted, and then the
+// Notes that a line of the latest frame has come twice. The camera may have restarted, and then the
 // lines that are still to come would be from another frame.
-pub fn FrameStore.note_repeat(edit self) {
-  claim @has_noted_repeat(old self)
+pub fn FrameStore.note_duplicate(edit self) {
+  claim @has_noted_duplicate(old self)
 
-  if @is_partway() and not @is_spoiled {
-    @has_arrived.fill(false)
-    @is_spoiled = true
-  }
+  @progress.spoil()
 }
 
 // Puts the newest whole frame on show. If there's no new one, the last is repeated.
@@ -217,18 +204,27 @@ pub fn FrameStore.fresh_since(self) -> Size? {
   if @has_picture and not @is_repeat { @showing.began_at } else { none }
 }
 
-fn FrameStore.is_partway(self) -> Bool { @number is not none and @rows < @shape.height }
+fn FrameStore.is_partway(self) -> Bool { @progress.stage != :between_frames }
 
 // The rule for the arrival of a line, given the store as it was before.
 pub spec fn FrameStore.has_taken(self, line: SentLine, before: FrameStore) -> Bool {
   is_new = not (before.number is some(number) and number == line.number)
-  is_next = if is_new { line.row == 0 } else { line.row == before.rows and not before.is_spoiled }
+  is_next = if is_new {
+    line.row == 0
+  } else {
+    before.progress.stage is :intact(rows) and line.row == rows
+  }
+
   is_finished = is_next and line.row == @shape.height - 1
+  was_finished = not is_new and not before.is_partway()
   @shape == before.shape
     and @sent == before.sent + [line]
     and (@number is some(latest) and latest == line.number)
-    and @is_spoiled == not is_next
-    and (not is_next or @rows == line.row + 1)
+    and match @progress.stage {
+      :intact(arrived) => is_next and not is_finished and arrived == line.row + 1
+      :spoiled => not is_next and not was_finished
+      :between_frames => is_finished or was_finished
+    }
     // The camera can't disturb the picture on show.
     and identical(@showing, before.showing)
     and @has_picture == before.has_picture
@@ -251,11 +247,12 @@ pub spec fn FrameStore.has_taken(self, line: SentLine, before: FrameStore) -> Bo
 
 // The rule for a line that comes twice, given the store as it was before. An unfinished frame is
 // lost, and that's all that changes.
-pub spec fn FrameStore.has_noted_repeat(self, before: FrameStore) -> Bool {
+pub spec fn FrameStore.has_noted_duplicate(self, before: FrameStore) -> Bool {
   latest = before.number else return identical(self, before)
   if not before.is_partway() { return identical(self, before) }
   @has_lost(latest)
-    and identical(self, FrameStore { ..before, is_spoiled: true, has_arrived: @has_arrived })
+    and identical(self, FrameStore { ..before, progress: @progress })
+    and @progress.stage == :spoiled
     and every row in 0..@shape.height {
       @has_received(latest, row) == before.has_received(latest, row)
     }
@@ -264,7 +261,7 @@ pub spec fn FrameStore.has_noted_repeat(self, before: FrameStore) -> Bool {
 // Whether the frame with this number isn't on show, isn't waiting to be, and can't be finished.
 spec fn FrameStore.has_lost(self, number: Int) -> Bool {
   @number is some(latest)
-    and (number < latest or (number == latest and @is_spoiled))
+    and (number < latest or (number == latest and @progress.stage == :spoiled))
     and not (@has_waiting and @waiting.number(@sent) == number)
     and not (@has_picture and @showing.number(@sent) == number)
 }
@@ -283,9 +280,7 @@ pub spec fn FrameStore.is_advanced(self, before: FrameStore) -> Bool {
     and @shape == before.shape
     and @sent == before.sent
     and @number == before.number
-    and @has_arrived == before.has_arrived
-    and @rows == before.rows
-    and @is_spoiled == before.is_spoiled
+    and identical(@progress, before.progress)
 }
 
 // The lines that the picture on show was made from, which the camera sent one after another.
