@@ -35,7 +35,7 @@ type Camera {
   // The lines that it has shot of that frame, which are those above `next.row`.
   picture: Picture,
 
-  // Whether the studio has another frame's top under that number, which these lines mustn't join.
+  // While this is set, the camera carries on shooting, but sends nothing. See `would_tear`.
   is_held_back: Bool = false,
 } where phase < million and next.row < picture.shape.height
 
@@ -90,15 +90,15 @@ pub fn Simulation.run_frame(
   claim has_pictures(@program, @preview, studio, @setup.shape.height)
   claim studio.row == 0 and studio.setup == @setup
 
-  @resume(studio)
+  @decide_holding_back(studio)
   for row in 0..@setup.shape.height {
     invariant studio.setup == @setup and studio.row == row % @setup.shape.height
 
     // The rows above this one are done, and no line that's sent from here on changes them.
     invariant has_pictures(@program, @preview, studio, row)
 
-    // Only these cameras send to the studio during the call, so `resume` needn't look again.
-    invariant every each in @cameras { each.can_send_to(studio) }
+    // Only these cameras send to the studio during the call, so that decision stays good.
+    invariant every each in @cameras { each.is_safe_with(studio) }
 
     for edit camera in @cameras {
       invariant has_pictures(@program, @preview, studio, row)
@@ -107,28 +107,25 @@ pub fn Simulation.run_frame(
         shot = camera.next_shot(@now)
         @line.fill(0)
         shoot(shot, edit @line)
-        camera.send(edit studio, @line)
+        camera.finish_line(edit studio, @line)
       }
     }
 
-    @scan_line(edit studio, microphone)
+    @record_output_line(edit studio, microphone)
   }
 }
 
-// This may not be the studio that the cameras last sent to, or it may have been put back to a saved
-// copy. Then the same number can stand for another frame, and only the pixels tell them apart.
-fn Simulation.resume(edit self, studio: Studio) {
+// Decides afresh which cameras hold back their lines, since this may not be the studio that they
+// last sent to.
+fn Simulation.decide_holding_back(edit self, studio: Studio) {
   require studio.setup == @setup
-  claim every camera in @cameras { camera.can_send_to(studio) }
+  claim every camera in @cameras { camera.is_safe_with(studio) }
 
-  for index, edit camera in @cameras {
-    camera.is_held_back =
-      studio.has_other_top(index, camera.number, camera.picture, camera.next.row)
-  }
+  for edit camera in @cameras { camera.is_held_back = camera.would_tear(studio) }
 }
 
 // Has the studio scan its next line into this picture and its sound.
-fn Simulation.scan_line(edit self, edit studio: Studio, microphone: [i16]) {
+fn Simulation.record_output_line(edit self, edit studio: Studio, microphone: [i16]) {
   require studio.setup == @setup, microphone.size == @setup.samples_per_frame
   claim @setup == old @setup and studio.setup == @setup
   claim studio.row == (old studio.row + 1) % @setup.shape.height
@@ -138,7 +135,7 @@ fn Simulation.scan_line(edit self, edit studio: Studio, microphone: [i16]) {
 
   claim identical(@cameras, old @cameras)
   claim every camera in @cameras {
-    if camera.can_send_to(old studio) { camera.can_send_to(studio) }
+    if camera.is_safe_with(old studio) { camera.is_safe_with(studio) }
   }
 
   row = studio.row
@@ -172,17 +169,25 @@ fn Camera.next_shot(edit self, now: Size) -> Shot {
   @next
 }
 
-// Sends the camera's next line, and moves on to the one after.
-//
-// The studio may have had other frames for this camera, sent by hand or by another simulation. So
-// each frame takes its number from the studio, and loses any line that one of those has replaced.
-fn Camera.send(edit self, edit studio: Studio, line: [u8]) {
+// Whether the camera's lines would end up below a top that it didn't shoot. That can happen in a
+// studio that another simulation has used, or that's been put back to a saved copy. The same number
+// can then stand for another frame, and only the pixels tell the two apart.
+fn Camera.would_tear(self, studio: Studio) -> Bool {
+  proved require @next.camera < studio.setup.cameras, @picture.shape == studio.setup.shape
+
+  top = studio.unfinished_top(@next.camera, @number) else return false
+  is_own = top.rows == @next.row and top.picture.has_same_top(@picture, top.rows)
+  not is_own
+}
+
+// Keeps the line that has just been shot, sends it unless the camera is held back, and moves on.
+fn Camera.finish_line(edit self, edit studio: Studio, line: [u8]) {
   proved require line.size == @picture.shape.line_size()
-  proved require @can_send_to(studio)
-  claim @can_send_to(studio) and studio.has_same_pictures(old studio)
+  proved require @is_safe_with(studio)
+  claim @is_safe_with(studio) and studio.has_same_pictures(old studio)
   claim every other: Camera {
-    if other.next.camera != @next.camera and other.can_send_to(old studio) {
-      other.can_send_to(studio)
+    if other.next.camera != @next.camera and other.is_safe_with(old studio) {
+      other.is_safe_with(studio)
     }
   }
 
@@ -197,23 +202,26 @@ fn Camera.send(edit self, edit studio: Studio, line: [u8]) {
     @picture.line(row) == if row == old @next.row { line } else { (old @picture).line(row) }
   }
 
-  Shot { camera, row, .. } = @next
-  if camera >= studio.setup.cameras { panic("the studio has the same cameras") }
-  if row == 0 {
-    @number = studio.next_frame_number(camera)
-    @is_held_back = false
-  }
+  // Testing this once, up here, is faster than leaving it to the calls below.
+  if @next.camera >= studio.setup.cameras { panic("the studio has the same cameras") }
+  if @next.row == 0 { @begin_frame(studio) }
+  @picture.set_line(@next.row, line)
+  if not @is_held_back { @send(edit studio, line) }
+  @move_on()
+}
 
-  @picture.set_line(row, line)
-  if row + 1 < @picture.shape.height {
-    @next.row = row + 1
-  } else {
-    @next.row = 0
-    @next.frame += 1
-  }
+// The studio may have had other frames for this camera, so each frame takes its number from there.
+// No top can have that number yet, so there's no more need to hold back.
+fn Camera.begin_frame(edit self, studio: Studio) {
+  proved require @next.camera < studio.setup.cameras
 
-  if @is_held_back { return }
-  studio.receive_line(camera, @number, row, line) catch refusal {
+  @number = studio.next_frame_number(@next.camera)
+  @is_held_back = false
+}
+
+// The line is lost if someone else has already sent it, or has begun a later frame.
+inline fn Camera.send(self, edit studio: Studio, line: [u8]) {
+  studio.receive_line(@next.camera, @number, @next.row, line) catch refusal {
     match refusal {
       :line_sent_twice | :frame_too_old => {}
       :no_such_camera | :no_such_row | :wrong_line_size => panic("the studio has the same setup")
@@ -222,13 +230,20 @@ fn Camera.send(edit self, edit studio: Studio, line: [u8]) {
   }
 }
 
-// Whether the camera's next line can't end up below a top that it didn't shoot.
-spec fn Camera.can_send_to(self, studio: Studio) -> Bool {
+fn Camera.move_on(edit self) {
+  if @next.row + 1 < @picture.shape.height {
+    @next.row += 1
+  } else {
+    @next.row = 0
+    @next.frame += 1
+  }
+}
+
+// Whether the camera belongs in this studio, and is held back if it has a frame that would tear.
+spec fn Camera.is_safe_with(self, studio: Studio) -> Bool {
   @next.camera < studio.setup.cameras
     and @picture.shape == studio.setup.shape
-    and (@next.row == 0
-      or @is_held_back
-      or not studio.has_other_top(@next.camera, @number, @picture, @next.row))
+    and if @next.row > 0 and @would_tear(studio) { @is_held_back }
 }
 
 // Whether the top `rows` lines of these pictures are the studio's program and preview.

@@ -14,7 +14,7 @@ part specs/studio, proofs/studio
 
 import ./src/caption { Caption, has_room, is_printable }
 import ./src/delay_line { DelayLine, is_faded }
-import ./src/frame_store { FrameStore, SentLine }
+import ./src/frame_store { FrameStore, SentLine, Top }
 import ./src/inset
 import ./src/panel
 import ./src/picture { Picture }
@@ -218,18 +218,11 @@ pub fn Studio.next_frame_number(self, camera: Size) -> Int {
   last.checked_add(1) else panic("the camera's last frame had the highest number that there is")
 }
 
-// Whether this camera has left a frame with this number to be finished, and what has arrived of it
-// isn't just the top `rows` lines of this picture.
-internal fn Studio.has_other_top(
-  self,
-  camera: Size,
-  frame: Int,
-  shot: Picture,
-  rows: Size,
-) -> Bool {
-  require camera < @setup.cameras, shot.shape == @setup.shape
+// Returns what has arrived of a camera's frame, if that frame can still be finished.
+internal fn Studio.unfinished_top(self, camera: Size, frame: Int) -> Top? {
+  require camera < @setup.cameras
 
-  @stores[camera].has_other_top(frame, shot, rows)
+  @stores[camera].unfinished_top(frame)
 }
 
 // Presses a button, which acts on the next picture to begin.

@@ -14,6 +14,9 @@ pub data Counts {
   repeated: Size = 0,  // Pictures for which the mixer had to use the last frame again.
 }
 
+// The top of a frame, which is the first `rows` lines of the picture.
+pub data Top { picture: read Picture, rows: Size }
+
 // A line as the camera sent it, with its frame's number and the time that it arrived.
 pub spec data SentLine { number: Int, row: Int, bytes: [u8], time: Int }
 
@@ -113,14 +116,13 @@ pub fn FrameStore.has_passed(self, number: Int) -> Bool {
   @number is some(latest) and latest > number
 }
 
-// Whether the frame with this number can still be finished, and what has arrived of it isn't just
-// the top `rows` lines of this picture.
-pub fn FrameStore.has_other_top(self, number: Int, picture: Picture, rows: Size) -> Bool {
-  require picture.shape == @shape
-
-  @number == number
-    and @progress.stage is :intact(arrived)
-    and not (arrived == rows and @arriving.picture.has_same_top(picture, rows))
+// Returns what has arrived of the frame with this number, if that frame can still be finished.
+pub fn FrameStore.unfinished_top(self, number: Int) -> Top? {
+  if @number == number and @progress.stage is :intact(rows) {
+    Top { picture: @arriving.picture, rows }
+  } else {
+    none
+  }
 }
 
 // Takes one line of the camera's frame with this number, at the time `now`.
