@@ -12,7 +12,7 @@ must only panic explicitly
 
 part specs/studio, proofs/studio
 
-import ./src/caption { Caption, has_room, is_printable }
+import ./src/caption { Caption, has_room, is_drawable }
 import ./src/delay_line { DelayLine, is_faded }
 import ./src/frame_store { FrameStore, SentLine, Top }
 import ./src/inset
@@ -256,7 +256,7 @@ pub fn Studio.load_caption(edit self, lines: [Str]) fails CaptionError {
     has_new_caption: @has_new_caption,
   })
 
-  claim succeeds == (is_printable(lines) and has_room(@setup.shape, lines))
+  claim succeeds == (is_drawable(lines) and has_room(@setup.shape, lines))
   claim if succeeds { identical(@latest_caption(), @next_caption) }
 
   @next_caption.load(lines)

@@ -57,7 +57,7 @@ pub fn Caption.new(shape: Shape) -> Caption {
 pub fn Caption.load(edit self, lines: [Str]) {
   claim @letters.shape == old @letters.shape
   claim if fails { identical(self, old self) }
-  claim succeeds == (is_printable(lines) and has_room(@letters.shape, lines))
+  claim succeeds == (is_drawable(lines) and has_room(@letters.shape, lines))
 
   grid = Grid.of(@letters.shape)
   room = grid.room()
@@ -90,11 +90,11 @@ fn without_return(line: Str) -> Str {
 }
 
 fn first_unknown(line: Str) -> Char? {
-  claim (result is none) == every character in line.chars { is_drawn(character) }
+  claim (result is none) == every character in line.chars { has_glyph(character) }
 
   for character in line.chars {
-    invariant (every each in line.chars { is_drawn(each) })
-      == every each in _rest.chars { is_drawn(each) }
+    invariant (every each in line.chars { has_glyph(each) })
+      == every each in _rest.chars { has_glyph(each) }
 
     if font.glyph_for(character) is none { return character }
   }
@@ -113,20 +113,23 @@ pub fn Caption.key(self, band: Band, row: Size, edit line: [u8]) {
 }
 
 // Whether the band hides this whole row of the picture.
-pub fn Caption.hides_row(self, band: Band, row: Size) -> Bool {
+pub fn Caption.band_hides(self, band: Band, row: Size) -> Bool {
   claim result == (band == :solid and @has_band(row))
 
   band == :solid and @top <= row < @bottom
 }
 
 // Whether a letter hides this pixel of the picture.
-pub fn Caption.hides(self, x: Size, row: Size) -> Bool {
+pub fn Caption.letter_hides(self, x: Size, row: Size) -> Bool {
   require row < @letters.shape.height, x < @letters.shape.width
   claim result == @has_letter(x, row)
 
   @top <= row < @bottom and pixel_at(@letters.line(row), x) != pixels.black
 }
 
+// The choice of band is passed all the way down to `key_word` for speed. With a function for each
+// band, `Caption.key` has two calls, `Studio.scan_line` grows too large to be inlined, and the
+// benchmark takes 2 to 5% more instructions.
 simd fn key_band(band: Band, letters: [u8], edit line: [u8]) {
   require letters.size == line.size
   proved require is_stencil(letters)
@@ -249,13 +252,14 @@ spec fn is_keyed(band: Band, line: [u8], before: [u8], letters: [u8], done: Int)
   }
 }
 
-pub spec fn is_printable(lines: [Str]) -> Bool {
+// Whether the font can draw all of these lines, which may be typed or pasted.
+pub spec fn is_drawable(lines: [Str]) -> Bool {
   every line in lines {
-    every character in words_of(line).chars { is_drawn(character) }
+    every character in words_of(line).chars { has_glyph(character) }
   }
 }
 
-spec fn is_drawn(character: Char) -> Bool {
+spec fn has_glyph(character: Char) -> Bool {
   ' ' <= character <= '~'
     or Int(character) is 0xa0 | 0x2013 | 0x2014 | 0x2018 | 0x2019 | 0x201c | 0x201d
 }

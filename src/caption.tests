@@ -52,7 +52,9 @@ test "the letters are twice the size in a picture of twice the size" {
   small = caption_of(160, 128, ["Amen"])
   large = caption_of(320, 256, ["Amen"])
   for y in 200..256 {
-    for x in 120..200 { expect large.hides(x, y) == small.hides(x / 2, y / 2) }
+    for x in 120..200 {
+      expect large.letter_hides(x, y) == small.letter_hides(x / 2, y / 2)
+    }
   }
 
   expect large.top == 2 * small.top and large.bottom == 2 * small.bottom
@@ -99,7 +101,7 @@ test "the picture shows through the band, and not through the letters" (color: u
     var line = line_of(behind)
     caption.key(:see_through, row, edit line)
     expect line == line_of(List.filled_by(width, x => {
-      if caption.hides(x, row) { 0xffff } else { plain_blend(behind[x], 0x0008, 16) }
+      if caption.letter_hides(x, row) { 0xffff } else { plain_blend(behind[x], 0x0008, 16) }
     }))
   }
 }
@@ -110,8 +112,11 @@ test "nothing shows through a solid band" (color: u16, extra: u8) {
   for row in 0..13 {
     var line = line_of(List.filled_by(width, x => color +% u16(x * 999)))
     caption.key(:solid, row, edit line)
-    expect line
-      == line_of(List.filled_by(width, x => if caption.hides(x, row) { 0xffff } else { 0x0008 }))
+    expect line == line_of(List.filled_by(width, x => if caption.letter_hides(x, row) {
+      0xffff
+    } else {
+      0x0008
+    }))
   }
 }
 

@@ -164,9 +164,9 @@ fn Layers.has_gap(self, row: Size, start: Size, end: Size) -> Bool {
   require row < @shape.height, end <= @shape.width
   claim result == any x in start..end { @is_uncovered(x, row) }
 
-  if @panel.caption == :on_air and @caption.hides_row(@panel.band, row) { return false }
+  if @panel.caption == :on_air and @caption.band_hides(@panel.band, row) { return false }
   for x in start..end {
-    if @panel.caption != :on_air or not @caption.hides(x, row) { return true }
+    if @panel.caption != :on_air or not @caption.letter_hides(x, row) { return true }
   }
 
   false
@@ -257,7 +257,7 @@ spec fn Layers.is_inset_uncovered(self, x: Int, row: Int) -> Bool {
 spec fn Layers.is_uncovered(self, x: Int, row: Int) -> Bool {
   0 <= x < @shape.width
     and 0 <= row < @shape.height
-    and not (@panel.caption == :on_air and @caption.hides(x, row))
+    and not (@panel.caption == :on_air and @caption.letter_hides(x, row))
     and not (@panel.caption == :on_air and @panel.band == :solid and @caption.has_band(row))
 }
 

@@ -132,7 +132,7 @@ fn Model.is_in_band(self, y: Int) -> Bool {
 
 fn Model.keyed(self, pixel: u16, x: Size, is_on: Bool) -> u16 {
   if not is_on or not @is_in_band(@row) { return pixel }
-  if @live.caption.hides(x, @row) { return 0xffff }
+  if @live.caption.letter_hides(x, @row) { return 0xffff }
   if @live.band == :solid { 0x0008 } else { plain_blend(pixel, 0x0008, 16) }
 }
 
@@ -158,7 +158,7 @@ fn Model.cameras_seen(self) -> List<Size> {
   for y in 0..@setup.shape.height {
     if @live.mode == :on_air and @live.band == :solid and @is_in_band(y) { continue }
     for x in 0..@setup.shape.width {
-      if @live.mode == :on_air and @live.caption.hides(x, y) { continue }
+      if @live.mode == :on_air and @live.caption.letter_hides(x, y) { continue }
       match @inset_place(x, y, @live.inset_mode == :on_air) {
         :outside => {
           if @weight(x, y) < 32 { seen[0] = @live.program }
