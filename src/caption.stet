@@ -61,16 +61,8 @@ pub fn Caption.load(edit self, lines: [Str]) {
 
   grid = Grid.of(@letters.shape)
   room = grid.room()
-  for line in lines {
-    if first_unknown(without_return(line)) is some(character) {
-      fail CaptionError.unknown_character(character)
-    }
-  }
-
-  if lines.size > room.lines
-      or lines.any(line => without_return(line).char_count() > room.columns) {
-    fail CaptionError.too_large(room)
-  }
+  longest = longest_line(lines)
+  if lines.size > room.lines or longest > room.columns { fail CaptionError.too_large(room) }
 
   @letters.clear()
   first = grid.height - lines.size * cell_height
@@ -82,7 +74,26 @@ pub fn Caption.load(edit self, lines: [Str]) {
   @top = if lines.is_empty() { @bottom } else { (first - padding) * grid.dot }
 }
 
-// A line that's pasted may end with a carriage return, which isn't part of its words.
+// Returns how many characters the longest line takes, or fails at the first that can't be drawn.
+fn longest_line(lines: [Str]) -> Size {
+  claim succeeds == is_drawable(lines)
+  claim if succeeds {
+    (every line in lines { words_of(line).char_count() <= result })
+      and (result == 0 or any line in lines { words_of(line).char_count() == result })
+  }
+
+  var longest = 0
+  for line in lines {
+    words = without_return(line)
+    if first_unknown(words) is some(character) { fail CaptionError.unknown_character(character) }
+    longest = max(longest, words.char_count())
+  }
+
+  longest
+}
+
+// A line that's pasted may end with a carriage return, which isn't part of its words. Keeping the
+// trimmed lines would need memory, so each is trimmed once to be checked, and once to be drawn.
 fn without_return(line: Str) -> Str {
   claim result == words_of(line)
 
