@@ -27,14 +27,14 @@ pub type Band = caption.Band
 pub type BlockSide = shrink.BlockSide
 pub type Button = panel.Button
 pub type CaptionError = caption.CaptionError
-pub type CaptionMode = panel.CaptionMode
+pub type CaptionMode = panel.OverlayMode
 pub type CaptionRoom = caption.CaptionRoom
 pub type Corner = inset.Corner
 pub type Counts = frame_store.Counts
 pub type Effect = transition.Effect
 pub type Frames = transition.Frames
 pub type Inset = inset.Inset
-pub type InsetMode = panel.InsetMode
+pub type InsetMode = panel.OverlayMode
 pub type InsetSize = inset.InsetSize
 pub type Panel = panel.Panel
 pub type Pixel = pixels.Pixel

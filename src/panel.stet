@@ -9,21 +9,23 @@ import ./transition { Effect, Frames, Transition }
 // Cameras are numbered from 0.
 pub type Source = black | camera(Size)
 
-// A cued caption is only on the preview, where it can be checked. One that's on air is on both.
-pub type CaptionMode = off | cued | on_air
+// Where the caption or the inset is shown. One that's cued is only on the preview, where it can be
+// checked. One that's on air is on the program too.
+pub type OverlayMode = off | cued | on_air
 
-// The inset is cued and put on air in the same way.
-pub type InsetMode = off | cued | on_air
+fn OverlayMode.is_on_program(self) -> Bool { self == :on_air }
+
+fn OverlayMode.is_on_preview(self) -> Bool { self != :off }
 
 pub type Button =
   | program(Source)       // Puts a source straight on air, and ends any transition.
   | preview(Source)       // Lines up the next source, once any transition has ended.
   | cut                   // Swaps the program and the preview, and ends any transition.
   | auto(Effect, Frames)  // Makes that swap gradually, unless a transition is already running.
-  | caption(CaptionMode)
+  | caption(OverlayMode)
   | band(Band)           // Sets the caption's band, whether or not it's being shown.
   | choose_inset(Inset)  // Sets what the inset is, whether or not it's being shown.
-  | inset(InsetMode)
+  | inset(OverlayMode)
 
 pub data Panel {
   program: Source = :black,
@@ -31,10 +33,10 @@ pub data Panel {
   transition: Transition? = none,
   // A choice for the preview that's waiting for the transition to end.
   next_preview: Source? = none,
-  caption: CaptionMode = :off,
+  caption: OverlayMode = :off,
   band: Band = :see_through,
   inset: Inset? = none,
-  inset_mode: InsetMode = :off,
+  inset_mode: OverlayMode = :off,
 } where next_preview is none or transition is not none
 
 pub fn Panel.press(edit self, button: Button) {
@@ -67,18 +69,22 @@ pub fn Panel.advance(edit self) {
   }
 }
 
+internal fn Panel.program_has_caption(self) -> Bool { @caption.is_on_program() }
+
+internal fn Panel.preview_has_caption(self) -> Bool { @caption.is_on_preview() }
+
 // Returns the inset that the program shows, if there is one.
 pub fn Panel.program_inset(self) -> Inset? {
   claim result == if @inset_mode is :off | :cued { none } else { @inset }
 
-  if @inset_mode == :on_air { @inset } else { none }
+  if @inset_mode.is_on_program() { @inset } else { none }
 }
 
 // Returns the inset that the preview shows, if there is one.
 pub fn Panel.preview_inset(self) -> Inset? {
   claim result == if @inset_mode is :cued | :on_air { @inset } else { none }
 
-  if @inset_mode == :off { none } else { @inset }
+  if @inset_mode.is_on_preview() { @inset } else { none }
 }
 
 fn Panel.cut(edit self) {

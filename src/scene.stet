@@ -92,11 +92,11 @@ pub fn Scene.render(
 
   @layers.line_mix(row).render(outgoing, incoming, edit program)
   if @panel().program_inset() is some(inset) { inset.draw(@shape(), row, shrunk, edit program) }
-  if @panel().caption == :on_air { @layers.caption.key(@panel().band, row, edit program) }
+  if @panel().program_has_caption() { @layers.caption.key(@panel().band, row, edit program) }
 
   preview.copy_from(incoming)
   if @panel().preview_inset() is some(inset) { inset.draw(@shape(), row, shrunk, edit preview) }
-  if @panel().caption != :off { @layers.caption.key(@panel().band, row, edit preview) }
+  if @panel().preview_has_caption() { @layers.caption.key(@panel().band, row, edit preview) }
 }
 
 fn Layers.line_mix(self, row: Size) -> LineMix {
@@ -139,10 +139,11 @@ fn Layers.shows_main(self, row: Size, start: Size, end: Size) -> Bool {
   require row < @shape.height, end <= @shape.width
   claim result == any x in start..end { @is_main_uncovered(x, row) }
 
-  inset = @panel.program_inset() else return @has_gap(row, start, end)
+  inset = @panel.program_inset() else return @shows_past_caption(row, start, end)
   area = area_of(inset, @shape)
-  if row < area.top - 1 or row > area.bottom { return @has_gap(row, start, end) }
-  @has_gap(row, start, min(end, area.left - 1)) or @has_gap(row, max(start, area.right + 1), end)
+  if row < area.top - 1 or row > area.bottom { return @shows_past_caption(row, start, end) }
+  @shows_past_caption(row, start, min(end, area.left - 1))
+    or @shows_past_caption(row, max(start, area.right + 1), end)
 }
 
 // Looks for a pixel of the program that's in the inset's picture, and that the caption doesn't
@@ -153,20 +154,21 @@ fn Layers.find_inset_pixel(self) -> Bool {
   inset = @panel.program_inset() else return false
   area = area_of(inset, @shape)
   for row in area.top..area.bottom {
-    if @has_gap(row, area.left, area.right) { return true }
+    if @shows_past_caption(row, area.left, area.right) { return true }
   }
 
   false
 }
 
 // Whether the caption leaves any of these pixels of the program uncovered.
-fn Layers.has_gap(self, row: Size, start: Size, end: Size) -> Bool {
+fn Layers.shows_past_caption(self, row: Size, start: Size, end: Size) -> Bool {
   require row < @shape.height, end <= @shape.width
   claim result == any x in start..end { @is_uncovered(x, row) }
 
-  if @panel.caption == :on_air and @caption.band_hides(@panel.band, row) { return false }
+  if not @panel.program_has_caption() { return start < end }
+  if @caption.band_hides(@panel.band, row) { return false }
   for x in start..end {
-    if @panel.caption != :on_air or not @caption.letter_hides(x, row) { return true }
+    if not @caption.letter_hides(x, row) { return true }
   }
 
   false
