@@ -3,16 +3,14 @@
 part proofs/scene
 
 import ./caption { Caption }
-import ./inset { area_of }
+import ./inset { Area, area_of }
 import ./panel { Panel, Source }
 import ./picture { Shape }
 import ./pixels { blended, color_at, full_weight }
 import ./transition { LineMix, unmixed }
 
-// The program bus, whose source is going out, and the preview bus, whose source is coming in.
-type Bus = outgoing | incoming
-
-// The ways for a source to be in the program. One source can have several.
+// The ways for a source to be in the program: going out on the program bus, coming in on the
+// preview bus, or in the inset. One source can have several.
 pub type Role = outgoing | incoming | inset
 
 type Layers { shape: Shape, panel: Panel, caption: Caption } where caption.letters.shape == shape
@@ -21,7 +19,7 @@ type Layers { shape: Shape, panel: Panel, caption: Caption } where caption.lette
 pub type Scene { layers: Layers, shows_outgoing: Bool, shows_incoming: Bool, shows_inset: Bool }
   claim @shows_outgoing == @layers.is_seen(:outgoing)
   claim @shows_incoming == @layers.is_seen(:incoming)
-  claim @shows_inset == @layers.is_inset_seen()
+  claim @shows_inset == @layers.is_seen(:inset)
 
 pub fn Scene.new(shape: Shape) -> Scene {
   claim result.shape() == shape and result.panel() == Panel {}
@@ -48,7 +46,7 @@ pub fn Scene.begin(edit self, panel: Panel, edit caption: Caption, is_new: Bool)
   if is_new { swap(edit @layers.caption, edit caption) }
   @shows_outgoing = @layers.find_pixel(:outgoing)
   @shows_incoming = @layers.find_pixel(:incoming)
-  @shows_inset = @layers.find_inset_pixel()
+  @shows_inset = @layers.find_pixel(:inset)
 }
 
 // Whether any pixel of the program takes anything from this source.
@@ -110,27 +108,45 @@ fn Layers.line_mix(self, row: Size) -> LineMix {
   if @panel.transition is some(transition) { transition.line_mix(@shape, row) } else { unmixed }
 }
 
-// Looks for a pixel of the program that takes something from this bus. That's nearly always the
-// first one tried, so it costs at most a few steps for each line.
-fn Layers.find_pixel(self, bus: Bus) -> Bool {
-  claim result == @is_seen(bus)
+// Looks for a pixel of the program that takes something from the source in this role. That's nearly
+// always the first one tried, so it costs at most a few steps for each line.
+fn Layers.find_pixel(self, role: Role) -> Bool {
+  claim result == @is_seen(role)
 
-  for row in 0..@shape.height {
-    if @find_in_line(row, @line_mix(row), bus) { return true }
+  area = @area_for(role) else return false
+  for row in area.top..area.bottom {
+    if @find_in_line(role, area, row) { return true }
   }
 
   false
 }
 
-fn Layers.find_in_line(self, row: Size, mix: LineMix, bus: Bus) -> Bool {
-  require row < @shape.height, mix.end <= @shape.width
-  claim result == @is_seen_in_line(row, mix, bus)
+// Returns the part of the program in which this role might be seen, if there is one.
+fn Layers.area_for(self, role: Role) -> Area? {
+  whole = Area { left: 0, top: 0, right: @shape.width, bottom: @shape.height }
+  match role {
+    :outgoing => whole
+    :incoming => if @panel.transition is none { none } else { whole }
+    :inset => area_of(try @panel.program_inset(), @shape)
+  }
+}
 
-  match bus {
-    :incoming => mix.weight > 0 and @shows_main(row, mix.start, mix.end)
-    :outgoing => @shows_main(row, 0, mix.start)
-      or @shows_main(row, mix.end, @shape.width)
-      or (mix.weight < full_weight and @shows_main(row, mix.start, mix.end))
+fn Layers.find_in_line(self, role: Role, area: Area, row: Size) -> Bool {
+  proved require @area_for(role) == area, area.top <= row < area.bottom
+  claim result == @is_seen_in_line(role, row)
+
+  match role {
+    :outgoing => {
+      mix = @line_mix(row)
+      @shows_main(row, area.left, mix.start)
+        or @shows_main(row, mix.end, area.right)
+        or (mix.weight < full_weight and @shows_main(row, mix.start, mix.end))
+    }
+    :incoming => {
+      mix = @line_mix(row)
+      mix.weight > 0 and @shows_main(row, mix.start, mix.end)
+    }
+    :inset => @shows_past_caption(row, area.left, area.right)
   }
 }
 
@@ -144,20 +160,6 @@ fn Layers.shows_main(self, row: Size, start: Size, end: Size) -> Bool {
   if row < area.top - 1 or row > area.bottom { return @shows_past_caption(row, start, end) }
   @shows_past_caption(row, start, min(end, area.left - 1))
     or @shows_past_caption(row, max(start, area.right + 1), end)
-}
-
-// Looks for a pixel of the program that's in the inset's picture, and that the caption doesn't
-// hide.
-fn Layers.find_inset_pixel(self) -> Bool {
-  claim result == @is_inset_seen()
-
-  inset = @panel.program_inset() else return false
-  area = area_of(inset, @shape)
-  for row in area.top..area.bottom {
-    if @shows_past_caption(row, area.left, area.right) { return true }
-  }
-
-  false
 }
 
 // Whether the caption leaves any of these pixels of the program uncovered.
@@ -219,28 +221,30 @@ pub spec fn Scene.lights_up(self, source: Source, x: Int, row: Int) -> Bool {
 pub spec fn Scene.has_pixel_from(self, source: Source) -> Bool {
   (@layers.panel.program == source and @layers.is_seen(:outgoing))
     or (@layers.panel.preview == source and @layers.is_seen(:incoming))
-    or (@layers.panel.inset?.source == source and @layers.is_inset_seen())
+    or (@layers.panel.inset?.source == source and @layers.is_seen(:inset))
 }
 
 pub spec fn Scene.source_seen_as(self, role: Role) -> Source? {
   match role {
     :outgoing => if @layers.is_seen(:outgoing) { @layers.panel.program } else { none }
     :incoming => if @layers.is_seen(:incoming) { @layers.panel.preview } else { none }
-    :inset => if @layers.is_inset_seen() { @layers.panel.inset?.source } else { none }
+    :inset => if @layers.is_seen(:inset) { @layers.panel.inset?.source } else { none }
   }
 }
 
-spec fn Layers.is_seen(self, bus: Bus) -> Bool {
-  any row in 0..@shape.height { @is_seen_in_line(row, @line_mix(row), bus) }
+spec fn Layers.is_seen(self, role: Role) -> Bool {
+  any row in 0..@shape.height { @is_seen_in_line(role, row) }
 }
 
-spec fn Layers.is_seen_in_line(self, row: Int, mix: LineMix, bus: Bus) -> Bool {
-  any x in 0..@shape.width { share(mix, x, bus) > 0 and @is_main_uncovered(x, row) }
+spec fn Layers.is_seen_in_line(self, role: Role, row: Int) -> Bool {
+  any x in 0..@shape.width { @is_seen_at(role, x, row) }
 }
 
-spec fn Layers.is_inset_seen(self) -> Bool {
-  any row in 0..@shape.height {
-    any x in 0..@shape.width { @is_inset_uncovered(x, row) }
+spec fn Layers.is_seen_at(self, role: Role, x: Int, row: Int) -> Bool {
+  match role {
+    :outgoing => @is_main_uncovered(x, row) and @line_mix(row).weight_at(x) < 32
+    :incoming => @is_main_uncovered(x, row) and @line_mix(row).weight_at(x) > 0
+    :inset => @is_inset_uncovered(x, row)
   }
 }
 
@@ -261,8 +265,4 @@ spec fn Layers.is_uncovered(self, x: Int, row: Int) -> Bool {
     and 0 <= row < @shape.height
     and not (@panel.caption == :on_air and @caption.letter_hides(x, row))
     and not (@panel.caption == :on_air and @panel.band == :solid and @caption.has_band(row))
-}
-
-spec fn share(mix: LineMix, x: Int, bus: Bus) -> Int {
-  if bus == :incoming { mix.weight_at(x) } else { 32 - mix.weight_at(x) }
 }

@@ -34,11 +34,8 @@ pub proof fn seen_changes_something(scene: Scene, source: Source) {
 
   prove every row in 0..scene.shape().height {
     every x in 0..scene.shape().width {
-      if scene.layers.is_main_uncovered(x, row)
-          and ((scene.panel().program == source
-              and share(scene.layers.line_mix(row), x, :outgoing) > 0)
-            or (scene.panel().preview == source
-              and share(scene.layers.line_mix(row), x, :incoming) > 0)) {
+      if (scene.panel().program == source and scene.layers.is_seen_at(:outgoing, x, row))
+          or (scene.panel().preview == source and scene.layers.is_seen_at(:incoming, x, row)) {
         scene.lights_up(source, x, row)
       }
     }
