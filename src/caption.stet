@@ -202,9 +202,8 @@ fn Grid.room(self) -> CaptionRoom {
 }
 
 fn Grid.draw_line(self, edit letters: Picture, text: Str, top: Size) {
-  require @fits(letters.shape),
-    text.char_count() * cell_width <= @width,
-    top + cell_height <= @height
+  require @fits(letters.shape), top + cell_height <= @height
+  proved require text.char_count() * cell_width <= @width
   claim letters.shape == old letters.shape
   claim if is_stencil(old letters.bytes) { is_stencil(letters.bytes) }
 
