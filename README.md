@@ -125,7 +125,7 @@ You don't have to use a simulation. With clocks of your own, call `receive_line`
 | `counts(camera)` | Returns how many of its frames were begun, shown, dropped and repeated, whether or not it was on air. |
 | `sound_delay()` | Returns how many samples late the sound is. |
 
-An hour of captioned transitions among four 160 by 120 cameras takes about 2 seconds on one core (bench/main.stet), or 3 to 5 with an inset.
+An hour of captioned transitions among four 160 by 120 cameras takes 2 to 4 seconds on one core (bench/main.stet), or about twice that with an inset.
 
 ## Limits
 **Cameras**

@@ -138,9 +138,9 @@ pub fn Caption.letter_hides(self, x: Size, row: Size) -> Bool {
   @top <= row < @bottom and pixel_at(@letters.line(row), x) != pixels.black
 }
 
-// The choice of band is passed all the way down to `key_word` for speed. With a function for each
-// band, `Caption.key` has two calls, `Studio.scan_line` grows too large to be inlined, and the
-// benchmark takes 2 to 5% more instructions.
+// The choice of band is passed all the way down to `key_word` for speed. When `Caption.key` chose
+// between a function for each band, `Studio.scan_line` was no longer inlined, and the benchmark
+// took 2 to 5% more instructions.
 simd fn key_band(band: Band, letters: [u8], edit line: [u8]) {
   require letters.size == line.size
   proved require is_stencil(letters)
